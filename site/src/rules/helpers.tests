@@ -1,3 +1,4 @@
+import ./refusal { Refusal }
 import ./sheet { Joint, Square }
 
 pub fn square(column: Int, row: Int) -> Square { Square { column, row } }
@@ -8,4 +9,9 @@ pub fn right_of(column: Int, row: Int) -> Joint {
 
 pub fn below(column: Int, row: Int) -> Joint {
   Joint { first: square(column, row), second: square(column, row + 1) }
+}
+
+pub fn refusal_of<T>(attempt: fn() -> T fails Refusal) -> Refusal? {
+  _ = attempt() catch reason { return reason }
+  none
 }

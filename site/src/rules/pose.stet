@@ -1,0 +1,106 @@
+// Where one square of paper is in space, and where that leaves the squares beside it.
+import ./sheet { Side, Square }
+import ./space { Direction, Point }
+import ./toy { Face }
+
+// `across` points to the square's right side, `down` to its bottom, and `out` away from its print.
+// The center is in half cubes, as a face's is.
+pub data Pose { center: Point, across: Direction, down: Direction, out: Direction }
+
+// What the paper does at a joint, as seen from its printed side. It goes over a toy's edge in a
+// mountain fold, and into a corner in a valley fold.
+pub type Bend = flat | valley | mountain
+
+// A square on this face, print outward and upright.
+pub fn Pose.on(face: Face) -> Pose {
+  (across, down): (Direction, Direction) = match face.normal {
+    :south => (:east, :down)
+    :north => (:west, :down)
+    :east => (:north, :down)
+    :west => (:south, :down)
+    :up => (:east, :south)
+    :down => (:east, :north)
+  }
+
+  Pose { center: face.center(), across, down, out: face.normal }
+}
+
+// Turns the square clockwise where it lies.
+pub fn Pose.turned(self, quarters: Int) -> Pose {
+  var pose = self
+  for _ in 0..quarters.floor_mod(4) {
+    pose = Pose { ..pose, across: pose.down, down: pose.across.opposite() }
+  }
+
+  pose
+}
+
+// The pose of `other` in a flat piece of paper in which `own` has this pose.
+pub fn Pose.extended(self, own: Square, other: Square) -> Pose {
+  beside = @center.moved(@across, steps: 2 * (other.column - own.column))
+  Pose { ..self, center: beside.moved(@down, steps: 2 * (other.row - own.row)) }
+}
+
+// The pose of the square beyond one side, if the paper bends there in this way.
+pub fn Pose.beyond(self, side: Side, bend: Bend) -> Pose {
+  // No bend parts the two squares that it's between.
+  claim match side {
+    :right => meet_side_by_side(self, result)
+    :left => meet_side_by_side(result, self)
+    :bottom => meet_end_to_end(self, result)
+    :top => meet_end_to_end(result, self)
+  }
+
+  heading = @toward(side)
+  (onward, out) = match bend {
+    :flat => (heading, @out)
+    :valley => (@out, heading.opposite())
+    :mountain => (@out.opposite(), heading)
+  }
+
+  center = @center.moved(heading).moved(onward)
+  match side {
+    :right => Pose { center, out, across: onward, down: @down }
+    :left => Pose { center, out, across: onward.opposite(), down: @down }
+    :bottom => Pose { center, out, across: @across, down: onward }
+    :top => Pose { center, out, across: @across, down: onward.opposite() }
+  }
+}
+
+fn Pose.toward(self, side: Side) -> Direction {
+  match side {
+    :right => @across
+    :left => @across.opposite()
+    :bottom => @down
+    :top => @down.opposite()
+  }
+}
+
+pub fn Pose.meets_on_right(self, other: Pose) -> Bool {
+  claim result == meet_side_by_side(self, other)
+
+  @down == other.down and @center.moved(@across) == other.center.moved(other.across.opposite())
+}
+
+pub fn Pose.meets_below(self, other: Pose) -> Bool {
+  claim result == meet_end_to_end(self, other)
+
+  @across == other.across and @center.moved(@down) == other.center.moved(other.down.opposite())
+}
+
+// Two squares are joined if both corners of the edge that they share are in the same places.
+pub spec fn meet_side_by_side(left: Pose, right: Pose) -> Bool {
+  corner(left, 1, -1) == corner(right, -1, -1) and corner(left, 1, 1) == corner(right, -1, 1)
+}
+
+pub spec fn meet_end_to_end(upper: Pose, lower: Pose) -> Bool {
+  corner(upper, -1, 1) == corner(lower, -1, -1) and corner(upper, 1, 1) == corner(lower, 1, -1)
+}
+
+spec fn corner(pose: Pose, across: Int, down: Int) -> (Int, Int, Int) {
+  (
+    pose.center.x + across * pose.across.x + down * pose.down.x,
+    pose.center.y + across * pose.across.y + down * pose.down.y,
+    pose.center.z + across * pose.across.z + down * pose.down.z,
+  )
+}

@@ -1,0 +1,90 @@
+// A sheet arranged about a toy. Other files work out where the paper should go, but only this one
+// can put it there, so the claims below hold for whatever the page shows.
+import ./pose { Pose, meet_end_to_end, meet_side_by_side }
+import ./refusal { Refusal }
+import ./sheet { Joint, Sheet, Square }
+import ./toy { Face, Toy }
+
+pub type Poses = Map<Square, Pose>
+
+// Whether every two squares that are neighbors on the sheet still meet, or have a slit between
+// them.
+spec fn is_untorn(poses: Poses, cuts: [Joint]) -> Bool {
+  every first, a in poses {
+    every second, b in poses {
+      cuts.has(Joint { first, second }) or not are_parted(first, a, second, b)
+    }
+  }
+}
+
+spec fn are_parted(first: Square, a: Pose, second: Square, b: Pose) -> Bool {
+  (second.column == first.column + 1 and second.row == first.row and not meet_side_by_side(a, b))
+    or (second.column == first.column and second.row == first.row + 1 and not meet_end_to_end(a, b))
+}
+
+pub type Wrapping {
+  pub readonly toy: Toy,
+  pub readonly sheet: Sheet,
+  pub readonly poses: Poses,  // Where squares share a place, the later one is on top.
+  pub readonly pin: Square,   // This square touches the toy first, and folds leave it where it is.
+}
+  // Each square of the sheet is in exactly one place, which isn't inside the wood.
+  claim every square: Square { @poses.has(square) == @sheet.squares.has(square) }
+  claim every _, pose in @poses { not @toy.buries(pose.center) }
+  // Squares stay joined unless a slit was cut.
+  claim is_untorn(@poses, @sheet.cuts)
+  claim @poses.has(@pin)
+
+pub fn Wrapping.new(take toy: Toy, take sheet: Sheet, take poses: Poses, pin: Square) -> Wrapping {
+  // An arrangement is refused only if it breaks one of the rules.
+  claim succeeds
+    == ((every square: Square { poses.has(square) == sheet.squares.has(square) })
+      and (every _, pose in poses { not toy.buries(pose.center) })
+      and is_untorn(poses, sheet.cuts)
+      and poses.has(pin))
+  claim if succeeds {
+    identical(result.toy, toy)
+      and identical(result.sheet, sheet)
+      and identical(result.poses, poses)
+      and result.pin == pin
+  }
+
+  is_complete = sheet.squares.all(square => poses.has(square))
+    and poses.all((square, _) => sheet.squares.has(square))
+  if not is_complete or not poses.has(pin) { fail Refusal.missed }
+  torn = torn_joints(poses, sheet.cuts)
+  if not torn.is_empty() { fail Refusal.would_tear(torn) }
+  if poses.any((_, pose) => toy.buries(pose.center)) { fail Refusal.wood_in_the_way }
+  Wrapping { toy, sheet, poses, pin }
+}
+
+pub fn torn_joints(poses: Poses, cuts: [Joint]) -> List<Joint> {
+  claim result.is_empty() == is_untorn(poses, cuts)
+
+  var torn = List<Joint>()
+  for first, pose in poses {
+    right = Joint { first, second: first.beside(:right) }
+    if poses.get(right.second) is some(other)
+        and not pose.meets_on_right(other)
+        and not cuts.has(right) {
+      torn.push(right)
+    }
+
+    bottom = Joint { first, second: first.beside(:bottom) }
+    if poses.get(bottom.second) is some(other)
+        and not pose.meets_below(other)
+        and not cuts.has(bottom) {
+      torn.push(bottom)
+    }
+  }
+
+  torn
+}
+
+// The face that a square lies on, or none if it's in the air.
+pub fn Wrapping.face_under(self, square: Square) -> Face? {
+  @toy.face_at((try @poses.get(square)).center)
+}
+
+pub fn Wrapping.is_on_wood(self, square: Square) -> Bool { @face_under(square) is not none }
+pub fn Wrapping.is_placed(self) -> Bool { @is_on_wood(@pin) }
