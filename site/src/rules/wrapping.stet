@@ -58,7 +58,9 @@ pub fn Wrapping.new(take toy: Toy, take sheet: Sheet, take poses: Poses, pin: Sq
   Wrapping { toy, sheet, poses, pin }
 }
 
-pub fn torn_joints(poses: Poses, cuts: [Joint]) -> List<Joint> {
+pub fn Wrapping.with_sheet(self, sheet: Sheet) -> Wrapping { Wrapping(@toy, sheet, @poses, @pin) }
+
+fn torn_joints(poses: Poses, cuts: [Joint]) -> List<Joint> {
   claim result.is_empty() == is_untorn(poses, cuts)
 
   var torn = List<Joint>()

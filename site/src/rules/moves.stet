@@ -1,0 +1,93 @@
+// All that a player can do to the paper.
+import ./folding { Touch }
+import ./sheet { Joint, Square, Step }
+import ./toy { Face }
+import ./wrapping { Wrapping }
+
+pub type Move =
+  | hold(pin: Square)
+  | place(Touch)
+  | fold(Step)
+  | unfold(Step)
+  | cut(List<Joint>)
+  | tape(Joint)
+
+pub fn after(wrapping: Wrapping, move: Move) -> Wrapping {
+  // No move changes the toy, adds or removes paper, or grants more slits.
+  claim if succeeds {
+    identical(result.toy, wrapping.toy)
+      and identical(result.sheet.squares, wrapping.sheet.squares)
+      and result.sheet.slit_limit == wrapping.sheet.slit_limit
+  }
+
+  // Only the scissors part a joint, and only where they're told to.
+  claim if succeeds {
+    every joint in result.sheet.cuts {
+      wrapping.sheet.cuts.has(joint) or (move is :cut(joints) and joints.has(joint))
+    }
+  }
+
+  match move {
+    :hold(pin) => folding.held_clear(wrapping.toy, wrapping.sheet, pin)
+    :place(touch) => folding.placed(wrapping, touch)
+    :fold(hinge) => folding.folded(wrapping, hinge)
+    :unfold(hinge) => folding.unfolded(wrapping, hinge)
+    :cut(joints) => wrapping.with_sheet(wrapping.sheet.after_cutting(joints))
+    :tape(joint) => wrapping.with_sheet(wrapping.sheet.after_taping(joint))
+  }
+}
+
+// What pressing on a square means: a loose one is folded down, and one that lies on the wood is
+// opened out again.
+pub fn for_square(wrapping: Wrapping, square: Square) -> Move? {
+  if wrapping.is_on_wood(square) {
+    :unfold(try last_crease_before(wrapping, square))
+  } else {
+    :fold(try nearest_hinge(wrapping, square))
+  }
+}
+
+// A fold that would put paper on this face. One that's allowed is preferred.
+pub fn for_face(wrapping: Wrapping, face: Face) -> Move? {
+  hinges =
+    open_hinges(wrapping).filter(hinge => folding.landing(wrapping, hinge)?.center == face.center())
+  folds = hinges.map(hinge => Move.fold(hinge))
+  folds.min_by(fold => not is_allowed(wrapping, fold))
+}
+
+pub fn is_allowed(wrapping: Wrapping, move: Move) -> Bool {
+  _ = after(wrapping, move) catch _ { return false }
+  true
+}
+
+// The steps at which the paper leaves the wood.
+fn open_hinges(wrapping: Wrapping) -> List<Step> {
+  lying = wrapping.sheet.squares.keys().filter(square => wrapping.is_on_wood(square))
+  steps = lying.flat_map(square => wrapping.sheet.steps_from(square))
+  steps.filter(step => not wrapping.is_on_wood(step.to()))
+}
+
+fn nearest_hinge(wrapping: Wrapping, square: Square) -> Step? {
+  hinges = open_hinges(wrapping)
+  for loose in wrapping.sheet.region(square, other => not wrapping.is_on_wood(other)) {
+    for hinge in hinges.filter(hinge => hinge.to() == loose) {
+      flap = folding.flap_beyond(wrapping.sheet, hinge)
+      if flap.has(square) and not flap.has(wrapping.pin) { return hinge }
+    }
+  }
+
+  none
+}
+
+// The last bend on the way from the pin to a square that has room to be straightened.
+fn last_crease_before(wrapping: Wrapping, square: Square) -> Step? {
+  var at = square
+  for step in reverse wrapping.sheet.walk(wrapping.pin, _ => true) {
+    if step.to() != at { continue }
+    straight = wrapping.poses[step.from].beyond(step.side, :flat)
+    if wrapping.poses[at] != straight and not wrapping.toy.buries(straight.center) { return step }
+    at = step.from
+  }
+
+  none
+}

@@ -1,0 +1,61 @@
+import ./helpers { below, face, fold, lay_out, play, refusal_of, right_of, square }
+import ./refusal { Refusal }
+
+fn napkin_on_a_cube() -> Wrapping {
+  lay_out("#", "###\n###\n###", square(1, 1), face(0, 0, :south))
+}
+
+test "a fold carries its whole flap, and leaves the rest alone" {
+  before = napkin_on_a_cube()
+  folded = after(before, fold(1, 1, :right))
+  expect folded.face_under(square(2, 1)) == face(0, 0, :east)
+  for at, pose in folded.poses {
+    expect if at.column == 2 { pose.out == :east } else { pose == before.poses[at] }
+  }
+}
+
+test "a fold across another is refused until its corner is slit" {
+  folded = after(napkin_on_a_cube(), fold(1, 1, :right))
+  expect refusal_of(() => after(folded, fold(1, 1, :top))) == :would_tear([below(2, 0)])
+  for slit in [below(2, 0), right_of(1, 0)] {
+    expect play(folded, [:cut([slit]), fold(1, 1, :top)]).face_under(square(1, 0))
+      == face(0, 0, :up)
+  }
+}
+
+test "a slit can't be taped while its sides are apart" {
+  open = play(napkin_on_a_cube(), [:cut([below(2, 0)]), fold(1, 1, :top), fold(1, 1, :right)])
+  expect refusal_of(() => after(open, :tape(below(2, 0)))) == :would_tear([below(2, 0)])
+}
+
+test "paper that runs into the neck rides up it" {
+  strip = lay_out(".#\n##", "###", square(0, 0), face(0, 0, :up))
+  expect strip.face_under(square(1, 0)) == face(1, 1, :west)
+  expect not strip.is_on_wood(square(2, 0))
+  expect after(strip, fold(1, 0, :right)).face_under(square(2, 0)) == face(1, 1, :up)
+}
+
+test "it takes a slit to fold past the neck" {
+  flank = lay_out(".#\n##", "##\n##", square(0, 1), face(0, 0, :south))
+  expect after(flank, fold(0, 1, :top)) fails Refusal.would_tear(_)
+  folded = play(flank, [:cut([right_of(0, 0)]), fold(0, 1, :top)])
+  expect folded.face_under(square(0, 0)) == face(0, 0, :up)
+  expect folded.face_under(square(1, 0)) == face(1, 1, :south)
+}
+
+test "nothing is folded before the sheet touches the toy" {
+  expect play(napkin_on_a_cube(), [:hold(square(1, 1)), fold(1, 1, :top)]) fails Refusal.not_placed
+}
+
+test "pressing a square folds it, and pressing it again opens it" {
+  flat = napkin_on_a_cube()
+  expect for_square(flat, square(1, 1)) is none
+  expect for_square(flat, square(0, 1)) == fold(1, 1, :left)
+  folded = after(flat, fold(1, 1, :left))
+  expect after(folded, for_square(folded, square(0, 1)) else panic("it should open")) == flat
+}
+
+test "pressing a bare face finds the fold that covers it" {
+  expect for_face(napkin_on_a_cube(), face(0, 0, :down)) == fold(1, 1, :bottom)
+  expect for_face(napkin_on_a_cube(), face(0, 0, :north)) is none
+}
