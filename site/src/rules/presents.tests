@@ -1,0 +1,100 @@
+import ./moves { Move }
+import ./pose { Pose }
+import ./sheet { Joint }
+import ./space { Direction }
+import ./tally { Tally }
+import ./wrapping { Wrapping }
+
+// A chain of n cubes has 4n + 2 faces. The showpiece's body has 30, and each other cube adds 4.
+expect Present.all.map(present => present.puzzle().toy.outside.size) == [38, 30, 42, 54, 82]
+
+test "every present can be wrapped for three stars" {
+  puzzle = each(Present.all).puzzle()
+  expect not puzzle.start().is_placed()
+  expect Tally.of(puzzle.start()).bare == puzzle.toy.outside
+  expect tally.stars_for(puzzle.solved(), puzzle.par()).size == 3
+  check_against_corners(puzzle.solved())
+}
+
+// What a player might do, with numbers that are taken modulo the size of the list they choose from.
+type Whim = hint | press(u8) | snip(u8) | place(u8, u8, u8) | place_well(u8)
+
+fn choose<T: Copy>(items: [T], number: u8) -> T { items[number % items.size] }
+
+fn move_for(whim: Whim, puzzle: Puzzle, wrapping: Wrapping) -> Move? {
+  squares = wrapping.sheet.squares.keys()
+  match whim {
+    :hint => puzzle.hint(wrapping)
+    :press(number) => moves.for_square(wrapping, choose(squares, number))
+    :snip(number) => {
+      joint = choose(wrapping.sheet.joints(), number)
+      if wrapping.sheet.cuts.has(joint) { :tape(joint) } else { :cut([joint]) }
+    }
+    :place(square, face, quarters) => :place(Touch {
+      square: choose(squares, square),
+      face: choose(puzzle.toy.outside, face),
+      quarters,
+    })
+    :place_well(number) => {
+      (square, goal) = (choose(squares, number), puzzle.solved())
+      face = try goal.face_under(square)
+      quarters =
+        try [0, 1, 2, 3].first_where(turn => Pose.on(face).turned(turn) == goal.poses[square])
+      :place(Touch { square, face, quarters })
+    }
+  }
+}
+
+test "any play keeps the rules, and hints finish it" (present: Present, whims: List<Whim>) {
+  set_time_limit(5m)
+  puzzle = present.puzzle()
+  var wrapping = puzzle.start()
+  for whim in whims {
+    move = move_for(whim, puzzle, wrapping) else continue
+    next = moves.after(wrapping, move) catch _ { continue }
+    if move is not :place(_) { expect next.poses[next.pin] == wrapping.poses[wrapping.pin] }
+    if move is :fold(hinge) { expect next.is_on_wood(hinge.to()) }
+    wrapping = next
+  }
+
+  check_against_corners(wrapping)
+  for _ in 0..200 {
+    wrapping = moves.after(wrapping, puzzle.hint(wrapping) else break)
+  }
+
+  expect puzzle.hint(wrapping) is none and Tally.of(wrapping).is_wrapped()
+}
+
+// A plain model, which knows a square and a face only by their four corners.
+fn check_against_corners(wrapping: Wrapping) {
+  for joint in wrapping.sheet.joints() {
+    (a, b) = (corners(wrapping.poses[joint.first]), corners(wrapping.poses[joint.second]))
+    expect wrapping.sheet.cuts.has(joint) or a.count(corner => b.has(corner)) == 2
+  }
+
+  squares = wrapping.poses.values().map(pose => corners(pose))
+  faces = wrapping.toy.outside
+  counted = Tally.of(wrapping)
+  expect counted.bare == faces.filter(face => not squares.any(square => lies_on(square, face)))
+  expect counted.doubled == faces.filter(face => squares.count(square => lies_on(square, face)) > 1)
+  expect counted.loose_squares
+    == squares.count(square => not faces.any(face => lies_on(square, face)))
+}
+
+fn corners(pose: Pose) -> List<Point> {
+  [(1, 1), (1, -1), (-1, 1), (-1, -1)].map(
+    ((a, b)) => pose.center.moved(pose.across, steps: a).moved(pose.down, steps: b)
+  )
+}
+
+fn lies_on(square: [Point], face: Face) -> Bool {
+  square.all(
+    corner => is_corner_of(corner, face.cube) and is_corner_of(corner, face.cube.moved(face.normal))
+  )
+}
+
+fn is_corner_of(corner: Point, cube: Point) -> Bool {
+  (corner.x - 2 * cube.x).abs() == 1
+    and (corner.y - 2 * cube.y).abs() == 1
+    and (corner.z - 2 * cube.z).abs() == 1
+}
