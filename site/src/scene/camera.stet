@@ -1,0 +1,88 @@
+// The view of the toy. It has no perspective, so every square is drawn as a parallelogram.
+import math { pi, tau }
+import ../rules/wrapping { Wrapping }
+import ./frame { Frame }
+import ./vector { Spot, Vector, blend }
+
+const radians_per_pixel = 0.009
+const steepest_pitch = 1.4
+
+// At a yaw and a pitch of 0, the toy is seen from the south.
+pub data Orbit { yaw: F64 = 0.55, pitch: F64 = 0.32, zoom: F64 = 1.0 }
+
+pub fn Orbit.dragged(self, dx: F64, dy: F64, growth: F64 = 1.0) -> Orbit {
+  Orbit {
+    yaw: @yaw - dx * radians_per_pixel,
+    pitch: (@pitch + dy * radians_per_pixel).clamp(-steepest_pitch, steepest_pitch),
+    zoom: (@zoom * growth).clamp(0.5, 2.5),
+  }
+}
+
+// Goes around by the shorter way.
+pub fn Orbit.blend(self, other: Orbit, share: F64) -> Orbit {
+  turn = (other.yaw - @yaw + pi).floor_mod(tau) - pi
+  Orbit {
+    yaw: @yaw + turn * share,
+    pitch: blend(@pitch, other.pitch, share),
+    zoom: blend(@zoom, other.zoom, share),
+  }
+}
+
+// The ball that the picture has to hold.
+pub data Focus { center: Vector, radius: F64 }
+
+// The toy stays in the middle, and grows as the paper closes in on it.
+pub fn Focus.on(wrapping: Wrapping) -> Focus {
+  var far = Vector {}
+  for cube in wrapping.toy.cubes {
+    far = Vector {
+      x: max(far.x, F64(cube.x)),
+      y: max(far.y, F64(cube.y)),
+      z: max(far.z, F64(cube.z)),
+    }
+  }
+
+  center = far.scaled(0.5)
+  var radius = center.length() + 1.7
+  for _, pose in wrapping.poses {
+    radius = max(radius, Frame.of(pose).center.minus(center).length() + 0.5)
+  }
+
+  Focus { center, radius }
+}
+
+pub fn Focus.blend(self, other: Focus, share: F64) -> Focus {
+  Focus { center: @center.blend(other.center, share), radius: blend(@radius, other.radius, share) }
+}
+
+pub data Camera {
+  right: Vector,
+  up: Vector,
+  toward_eye: Vector,
+  target: Vector,
+  middle: Spot,
+  scale: F64,  // This is how many pixels wide a cube is.
+}
+
+pub fn Camera.new(orbit: Orbit, focus: Focus, size: Spot) -> Camera {
+  Orbit { yaw, pitch, zoom } = orbit
+  right = Vector { x: yaw.cos(), z: -yaw.sin() }
+  toward_eye = Vector { x: yaw.sin() * pitch.cos(), y: pitch.sin(), z: yaw.cos() * pitch.cos() }
+  Camera {
+    right,
+    up: toward_eye.cross(right),
+    toward_eye,
+    target: focus.center,
+    middle: Spot { x: size.x / 2.0, y: size.y / 2.0 },
+    scale: zoom * min(size.x, size.y) / (2.0 * focus.radius),
+  }
+}
+
+pub fn Camera.offset_of(self, vector: Vector) -> Spot {
+  Spot { x: vector.dot(@right) * @scale, y: -vector.dot(@up) * @scale }
+}
+
+pub fn Camera.spot_of(self, point: Vector) -> Spot {
+  offset = @offset_of(point.minus(@target))
+  Spot { x: @middle.x + offset.x, y: @middle.y + offset.y }
+}
