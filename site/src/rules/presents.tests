@@ -1,6 +1,5 @@
 import ./moves { Move }
 import ./pose { Pose }
-import ./sheet { Joint }
 import ./space { Direction }
 import ./tally { Tally }
 import ./wrapping { Wrapping }

@@ -140,7 +140,7 @@ pub fn Sheet.after_taping(self, joint: Joint) -> Sheet {
 
 fn Sheet.with_cuts(self, take cuts: List<Joint>) -> Sheet {
   if count_slits(cuts) > @slit_limit { fail Refusal.out_of_slits }
-  Sheet { ..self, cuts }
+  Sheet { squares: copy @squares, cuts, slit_limit: @slit_limit }
 }
 
 fn Sheet.is_one_piece(self) -> Bool {

@@ -35,7 +35,7 @@ pub type Wrapping {
   claim is_untorn(@poses, @sheet.cuts)
   claim @poses.has(@pin)
 
-pub fn Wrapping.new(take toy: Toy, take sheet: Sheet, take poses: Poses, pin: Square) -> Wrapping {
+pub fn Wrapping.new(toy: Toy, sheet: Sheet, take poses: Poses, pin: Square) -> Wrapping {
   // An arrangement is refused only if it breaks one of the rules.
   claim succeeds
     == ((every square: Square { poses.has(square) == sheet.squares.has(square) })
@@ -55,10 +55,12 @@ pub fn Wrapping.new(take toy: Toy, take sheet: Sheet, take poses: Poses, pin: Sq
   torn = torn_joints(poses, sheet.cuts)
   if not torn.is_empty() { fail Refusal.would_tear(torn) }
   if poses.any((_, pose) => toy.buries(pose.center)) { fail Refusal.wood_in_the_way }
-  Wrapping { toy, sheet, poses, pin }
+  Wrapping { toy: copy toy, sheet: copy sheet, poses, pin }
 }
 
-pub fn Wrapping.with_sheet(self, sheet: Sheet) -> Wrapping { Wrapping(@toy, sheet, @poses, @pin) }
+pub fn Wrapping.with_sheet(self, sheet: Sheet) -> Wrapping {
+  Wrapping(@toy, sheet, copy @poses, @pin)
+}
 
 fn torn_joints(poses: Poses, cuts: [Joint]) -> List<Joint> {
   claim result.is_empty() == is_untorn(poses, cuts)
