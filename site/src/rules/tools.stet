@@ -1,0 +1,77 @@
+// What each of the player's tools does to the thing that it's pointed at.
+import ./folding { Touch }
+import ./moves { Move }
+import ./pose { Pose }
+import ./sheet { Joint, Square }
+import ./toy { Face }
+import ./wrapping { Wrapping }
+
+pub table Tool | label: Str {
+  place        | "Place"
+  cut          | "Cut"
+  fold         | "Fold"
+}
+
+pub type Target = face(Face) | square(Square) | joints(List<Joint>)
+
+pub fn Tool.move_for(self, wrapping: Wrapping, target: Target) -> Move? {
+  match (self, target) {
+    (:place, :face(face)) => {
+      quarters = touch_of(wrapping)?.quarters else 0
+      first_turn_that_fits(wrapping, Touch { square: wrapping.pin, face, quarters }, [0, 1, 2, 3])
+    }
+    (:place, :square(square)) =>
+      :place(Touch { ..(touch_of(wrapping) else return :hold(square)), square })
+    (:cut, :joints([joint])) if wrapping.sheet.cuts.has(joint) => :tape(joint)
+    (:cut, :joints(joints)) => :cut(joints)
+    (:fold, :square(square)) => moves.for_square(wrapping, square)
+    (:fold, :face(face)) => moves.for_face(wrapping, face)
+    else => none
+  }
+}
+
+// Turns the sheet clockwise about its pin, passing over any angle at which it would tear.
+pub fn turn(wrapping: Wrapping) -> Move? {
+  first_turn_that_fits(wrapping, try touch_of(wrapping), [1, 2, 3])
+}
+
+fn touch_of(wrapping: Wrapping) -> Touch? {
+  face = try wrapping.face_under(wrapping.pin)
+  pose = wrapping.poses[wrapping.pin]
+  quarters = try [0, 1, 2, 3].first_where(count => Pose.on(face).turned(count) == pose)
+  Touch { square: wrapping.pin, face, quarters }
+}
+
+// If none fits, this gives the first, so that its refusal can be shown.
+fn first_turn_that_fits(wrapping: Wrapping, touch: Touch, turns: [Int]) -> Move {
+  tries = turns.map(extra => Move.place(Touch { ..touch, quarters: touch.quarters + extra }))
+  tries.first_where(move => moves.is_allowed(wrapping, move)) else tries[0]
+}
+
+// What to light up in order to show what a move would do.
+pub data Preview {
+  squares: List<Square> = [],
+  landings: List<Pose> = [],
+  snips: List<Joint> = [],
+  tears: List<Joint> = [],
+  face: Face? = none,
+}
+
+pub fn Preview.of(wrapping: Wrapping, move: Move) -> Preview {
+  preview = match move {
+    :hold(square) => Preview { squares: [square] }
+    :place(touch) => Preview { squares: [touch.square], face: touch.face }
+    :fold(hinge) | :unfold(hinge) => Preview {
+      squares: folding.flap_beyond(wrapping.sheet, hinge).keys(),
+    }
+    :cut(joints) => Preview { snips: joints }
+    :tape(joint) => Preview { snips: [joint] }
+  }
+
+  next = moves.after(wrapping, move) catch refusal {
+    return if refusal is :would_tear(tears) { Preview { ..preview, tears } } else { preview }
+  }
+
+  moved = next.poses.filter((square, pose) => pose != wrapping.poses[square])
+  Preview { ..preview, landings: moved.values() }
+}
