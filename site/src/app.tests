@@ -17,3 +17,7 @@ test "dragging turns the giraffe" {
   wait(100ms)
   expect tab.color_at(stage, x, y) != before
 }
+
+test "the shop opens with a bare calf and a whole sheet" {
+  expect open_tab("/").texts(css(".counts dd")) == ["38 of 38", "0", "40", "0 of 4"]
+}

@@ -6,6 +6,10 @@ import ../scene/vector { Spot }
 
 pub type Pen = CanvasRenderingContext2D
 
+pub fn size_of(canvas: HTMLCanvasElement) -> Spot {
+  Spot { x: F64(canvas.client_width), y: F64(canvas.client_height) }
+}
+
 // Wipes a canvas, and gives a pen that measures in CSS pixels but is as sharp as the screen.
 pub fn fresh_pen(canvas: HTMLCanvasElement, size: Spot) -> Pen? {
   ratio = window.device_pixel_ratio

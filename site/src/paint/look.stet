@@ -1,6 +1,7 @@
 // What the painters need to know about the game, worked out once for each move.
 import ../rules/presents { Present }
-import ../rules/sheet { Square }
+import ../rules/folding { Touch }
+import ../rules/sheet { Joint, Square }
 import ../rules/tally { Tally, layers_on }
 import ../rules/wrapping { Wrapping }
 import ./paper { Print, print_for }
@@ -11,11 +12,20 @@ pub data Look {
   // This counts the layers on the face under a square, or is 0 if it's loose.
   layers: Map<Square, Int>,
   print: Print,
+  penciled_touch: Touch?,
+  penciled_slits: List<Joint>,
 }
 
 pub fn Look.of(present: Present, wrapping: Wrapping) -> Look {
-  layers = Map.of(wrapping.poses.keys(), square => (square, layers_at(wrapping, square)))
-  Look { wrapping, tally: Tally.of(wrapping), layers, print: print_for(present) }
+  puzzle = present.puzzle()
+  Look {
+    wrapping,
+    tally: Tally.of(wrapping),
+    layers: Map.of(wrapping.poses.keys(), square => (square, layers_at(wrapping, square))),
+    print: print_for(present),
+    penciled_touch: if puzzle.marks.has(:touch) { puzzle.touch } else { none },
+    penciled_slits: if puzzle.marks.has(:slits) { puzzle.slits.flat_map(slit => slit) } else { [] },
+  }
 }
 
 fn layers_at(wrapping: Wrapping, square: Square) -> Int {

@@ -7,11 +7,13 @@ import ../scene/tiles { Tile }
 import ../scene/vector { Vector }
 import ./brush { Pen }
 import ./look { Look }
+import ./marks
+import ../rules/tools { Preview }
 import ./paper
 import ./trimmings { Trimming }
 import ./wood { Anatomy }
 
-pub fn paint(pen: Pen, camera: Camera, tiles: [Tile], look: Look) {
+pub fn paint(pen: Pen, camera: Camera, tiles: [Tile], look: Look, preview: Preview) {
   anatomy = Anatomy.of(look.wrapping.toy)
   paint_shadow(pen, camera, look.wrapping.toy)
   var waiting =
@@ -22,7 +24,10 @@ pub fn paint(pen: Pen, camera: Camera, tiles: [Tile], look: Look) {
       _ = waiting.pop()
     }
 
-    brush.inside(pen, tile, () => paint_tile(pen, tile, look, anatomy))
+    brush.inside(pen, tile, () => {
+      paint_tile(pen, tile, look, anatomy)
+      mark_tile(pen, tile, look, preview)
+    })
   }
 
   for trimming in reverse waiting { trimming.paint(pen, camera, anatomy) }
@@ -41,6 +46,14 @@ fn paint_tile(pen: Pen, tile: Tile, look: Look, anatomy: Anatomy) {
       brush.wash(pen, "rgb(255 255 255 / 0.3)")
       brush.border(pen, "rgb(20 90 110 / 0.6)", 0.018)
     }
+  }
+}
+
+fn mark_tile(pen: Pen, tile: Tile, look: Look, preview: Preview) {
+  match tile.subject {
+    :wood(face) => marks.mark_face(pen, look, preview, face)
+    :paper(square) => marks.mark_square(pen, look, preview, square)
+    :ghost => {}
   }
 }
 

@@ -2,7 +2,7 @@
 import browser
 import extra/gestures
 import ../paint/brush
-import ../paint/look { Look }
+import ../rules/tools { Preview }
 import ../paint/parcel
 import ../scene/camera { Camera, Focus, Orbit }
 import ../scene/frame { frames_between }
@@ -18,8 +18,7 @@ live lens = Camera(@orbit, Focus.on(game.wrapping), @size)
 live shown = tiles_of(@lens, game.wrapping.toy, frames_between(game.wrapping, game.wrapping, 1.0))
 
 fn watch_size(canvas: HTMLCanvasElement) {
-  ResizeObserver(_ => @size = Spot { x: F64(canvas.client_width), y: F64(canvas.client_height) })
-    .observe(canvas)
+  ResizeObserver(_ => @size = brush.size_of(canvas)).observe(canvas)
 }
 
 pub view Stage() {
@@ -29,7 +28,7 @@ pub view Stage() {
     await next_draw()
     canvas = document.element("canvas#stage")
     pen = brush.fresh_pen(canvas, @size) else return
-    parcel.paint(pen, @lens, @shown, Look.of(game.present, game.wrapping))
+    parcel.paint(pen, @lens, @shown, game.look, Preview {})
   }
 
   <canvas
