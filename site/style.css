@@ -36,7 +36,7 @@ body { background: var(--cream) }
 .counter {
   position: relative;
   display: grid;
-  grid-template: minmax(0, 1fr) / minmax(0, 1fr);
+  grid-template: minmax(0, 1fr) auto / minmax(0, 1fr);
   overflow: hidden;
   border-radius: 16px;
   background: radial-gradient(circle at 50% 45%, #eef8f3, #c5e4dc 60%, #a6d2ca);
@@ -53,9 +53,11 @@ body { background: var(--cream) }
   mask: radial-gradient(18px 14px at 18px 12px, #000 96%, #0000) 0 0 / 36px 26px, linear-gradient(#000 12px, #0000 0);
 }
 
-.window, .mat { position: relative }
+.window { position: relative }
 canvas { position: absolute; inset: 0; width: 100%; height: 100%; border-radius: inherit; outline-offset: -3px }
 #stage { touch-action: none; cursor: grab }
+#stage.aimed, #mat.aimed { cursor: pointer }
+#mat.cutting { touch-action: none; cursor: crosshair }
 
 .counts {
   position: absolute;
@@ -73,6 +75,44 @@ canvas { position: absolute; inset: 0; width: 100%; height: 100%; border-radius:
 .counts > :first-child dd { font-size: 2.8rem }
 .counts small { color: inherit; font: 400 0.85rem var(--font-sans) }
 
+.advice {
+  display: flex;
+  align-items: center;
+  justify-content: center;
+  gap: 0.75rem;
+  min-height: 4.5rem;
+  margin: 0 0.75rem 0.75rem;
+  padding: 0.5rem 1.1rem;
+  border-radius: 12px;
+  background: rgb(255 255 255 / 0.85);
+  color: var(--pine);
+  font-size: 1rem;
+}
+
+.advice p { margin: 0; text-align: center; text-wrap: balance }
+.advice > svg, .advice button { flex: none }
+.advice.refused { background: #ffe9d2; color: #7d3200 }
+
 /* The bench holds the tools and the cutting mat. */
 .bench { display: flex; flex-direction: column; gap: 0.6rem }
-.mat { flex: 1; border-radius: 16px; background: var(--pine) }
+.bench h2 { margin: 0; color: var(--pine); font-size: 1.5rem }
+.bench hgroup p { margin: 0.1rem 0 0 }
+
+.tools { display: grid; grid-template-columns: repeat(3, 1fr); gap: 0.5rem }
+.tools button { min-height: 3rem; font-size: 1.05rem }
+.tools [aria-pressed="true"] { border-color: var(--berry); background: var(--berry); color: #fff }
+
+.mat {
+  flex: 1;
+  display: grid;
+  grid-template-rows: minmax(0, 1fr) 3.5rem;
+  overflow: hidden;
+  border-radius: 16px;
+  background: #1f5a51;
+}
+
+.mat footer { display: flex; align-items: center; justify-content: center; gap: 1rem; background: var(--pine); color: #fff }
+.mat footer span { display: inline-flex; align-items: center; gap: 0.4rem; font-size: 0.85rem }
+.mat footer button { background: var(--cream); color: var(--pine) }
+.mat i { width: 0.9rem; height: 0.9rem; border: 1px solid #fff; border-radius: 3px }
+.mat .loose { box-shadow: inset 0 0 0 1rem rgb(255 252 245 / 0.72) }

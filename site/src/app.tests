@@ -1,23 +1,122 @@
-import test_tabs { css, open_tab, wait }
+import test_tabs { css }
+import ./player {
+  counts, cut_penciled_slits, is_dark, is_golden, is_orange, is_red, mat_color, on_mat, on_stage,
+  open_shop, pick_square, place_on_ring, point_on_mat, press_stage, says, settle, stage_color,
+  stroke,
+}
+import ./rules/presents { Present }
 
 with test_tabs
 
-test "dragging turns the giraffe" {
-  tab = open_tab("/")
-  wait(100ms)
-  stage = css("#stage")
-  box = tab.bounding_box(stage)
-  (x, y) = (box.width / 2.0 + 30.0, box.height / 2.0)
-  before = tab.color_at(stage, x, y)
-  expect before.a == 255 and before.r > before.g > before.b
-  tab.point_at(stage, x, y)
-  tab.pointer_down()
-  tab.point_at(stage, x - 300.0, y)
-  tab.pointer_up()
-  wait(100ms)
-  expect tab.color_at(stage, x, y) != before
+const untouched: List<Text> = ["38 of 38", "0", "40", "0 of 4"]
+
+// The calf has nine cubes, so its flank takes nine squares.
+const on_its_flank: List<Text> = ["29 of 38", "0", "31", "0 of 4"]
+
+test "dragging turns the giraffe, and doesn't place the sheet" {
+  tab = open_shop()
+  start = Present.calf.puzzle().start()
+
+  // This drag makes half a turn, which brings the far cheek around.
+  far_cheek = on_stage(tab, start, 3.2, 4.2, -0.5, turn: 3.14)
+  expect not is_golden(stage_color(tab, far_cheek))
+  press_stage(tab, on_stage(tab, start, 3.0, 4.2, 0.5), drag: -349.0)
+  expect is_golden(stage_color(tab, far_cheek))
+  expect counts(tab) == untouched
 }
 
-test "the shop opens with a bare calf and a whole sheet" {
-  expect open_tab("/").texts(css(".counts dd")) == ["38 of 38", "0", "40", "0 of 4"]
+test "a placed sheet shows the same stripe on the mat and on the wood" {
+  tab = open_shop()
+  expect not is_red(mat_color(tab, 4.2, 6.2))
+  flat = place_on_ring(tab)
+  expect counts(tab) == on_its_flank
+  expect is_red(mat_color(tab, 4.2, 6.2)) and not is_red(mat_color(tab, 4.7, 6.7))
+  expect is_red(stage_color(tab, on_stage(tab, flat, -0.3, 1.3, 0.5)))
+  green = stage_color(tab, on_stage(tab, flat, 0.2, 0.8, 0.5))
+  expect green.g > 2 * green.r
+}
+
+test "the sheet slides, turns and lifts off" {
+  tab = open_shop()
+  expect tab.is_disabled("Turn sheet")
+  _ = place_on_ring(tab)
+
+  // Hung by its tail, the sheet reaches only the shoulder and the foot below it.
+  pick_square(tab, 0, 4)
+  expect counts(tab)[0] == "36 of 38"
+
+  // Turned clockwise, it runs back along the three cubes of the body.
+  tab.click("Turn sheet")
+  expect counts(tab)[0] == "35 of 38"
+  tab.click("Lift off")
+  expect counts(tab) == untouched
+}
+
+test "a fold that would tear is refused and marked, until the slit is cut" {
+  tab = open_shop()
+  _ = place_on_ring(tab)
+  tab.click("Fold")
+  expect not is_orange(mat_color(tab, 6.96, 3.375))
+
+  // The flap for the chest is still attached to the paper on the muzzle.
+  pick_square(tab, 7, 6)
+  expect says(tab, "would tear") and counts(tab) == on_its_flank
+  expect is_orange(mat_color(tab, 6.96, 3.375))
+
+  cut_penciled_slits(tab)
+  tab.click("Fold")
+  pick_square(tab, 7, 6)
+  expect not says(tab, "would tear") and counts(tab) == ["25 of 38", "0", "27", "2 of 4"]
+}
+
+test "a flap folds when it's pressed on the stage, and opens when it's pressed again" {
+  tab = open_shop()
+  flat = place_on_ring(tab)
+  tab.click("Fold")
+  press_stage(tab, on_stage(tab, flat, 2.0, 6.0, 0.5))
+  expect counts(tab) == ["27 of 38", "0", "29", "0 of 4"]
+  pick_square(tab, 6, 2)
+  expect counts(tab) == on_its_flank
+}
+
+test "folding before placing is explained" {
+  tab = open_shop()
+  tab.click("Fold")
+  pick_square(tab, 6, 2)
+  expect says(tab, "Place the sheet against the giraffe first.") and counts(tab) == untouched
+}
+
+test "slits are drawn, counted, limited and taped" {
+  tab = open_shop()
+  cut_penciled_slits(tab)
+  expect counts(tab)[3] == "2 of 4"
+  stroke(tab, (7.5, 1.0), (7.5, 1.0))
+  expect says(tab, "cut a piece right off") and counts(tab)[3] == "2 of 4"
+  stroke(tab, (2.0, 5.5), (2.0, 5.5))
+  stroke(tab, (8.0, 7.5), (8.0, 7.5))
+  expect is_dark(mat_color(tab, 7.965, 7.5)) and counts(tab)[3] == "4 of 4"
+  stroke(tab, (8.5, 5.0), (8.5, 5.0))
+  expect says(tab, "one slit too many") and counts(tab)[3] == "4 of 4"
+  stroke(tab, (8.0, 7.5), (8.0, 7.5))
+  expect not is_dark(mat_color(tab, 7.965, 7.5)) and counts(tab)[3] == "3 of 4"
+}
+
+test "a stroke that's interrupted, or joined by a second finger, cuts nothing" {
+  tab = open_shop()
+  tab.click("Cut")
+  (mat, from, to) = (css("#mat"), on_mat(tab, 7.0, 4.0), on_mat(tab, 9.0, 4.0))
+  tab.finger_down(mat, from.x, from.y)
+  tab.finger_move(mat, to.x, to.y)
+  tab.cancel_touch()
+  tab.finger_down(mat, from.x, from.y)
+  tab.finger_move(mat, to.x, to.y)
+  tab.finger_down(mat, from.x, from.y + 60.0, finger: 2)
+  tab.finger_up()
+  tab.finger_up(finger: 2)
+  expect counts(tab) == untouched
+
+  tab.finger_down(mat, from.x, from.y)
+  tab.finger_move(mat, to.x, to.y)
+  tab.finger_up()
+  expect counts(tab)[3] == "1 of 4"
 }

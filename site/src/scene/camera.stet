@@ -31,24 +31,35 @@ pub fn Orbit.blend(self, other: Orbit, share: F64) -> Orbit {
 // The ball that the picture has to hold.
 pub data Focus { center: Vector, radius: F64 }
 
-// The toy stays in the middle, and grows as the paper closes in on it.
+// The picture holds the toy and all of its paper, so the toy grows as the paper closes in on it.
 pub fn Focus.on(wrapping: Wrapping) -> Focus {
-  var far = Vector {}
-  for cube in wrapping.toy.cubes {
-    far = Vector {
-      x: max(far.x, F64(cube.x)),
-      y: max(far.y, F64(cube.y)),
-      z: max(far.z, F64(cube.z)),
-    }
+  wood = wrapping.toy.cubes.map(cube => Vector.at(cube))
+  paper = wrapping.poses.map((_, pose) => Frame.of(pose).center)
+  all = wood + paper
+  center = Vector {
+    x: midrange(all.map(it => it.x)),
+    y: midrange(all.map(it => it.y)),
+    z: midrange(all.map(it => it.z)),
   }
 
-  center = far.scaled(0.5)
-  var radius = center.length() + 1.7
-  for _, pose in wrapping.poses {
-    radius = max(radius, Frame.of(pose).center.minus(center).length() + 0.5)
+  // The wood needs a wider margin, for its horns and its bow.
+  Focus { center, radius: max(reach(center, wood) + 1.5, reach(center, paper) + 0.4) }
+}
+
+fn midrange(numbers: [F64]) -> F64 {
+  var low = F64.infinity(), high = -F64.infinity()
+  for number in numbers {
+    low = min(low, number)
+    high = max(high, number)
   }
 
-  Focus { center, radius }
+  (low + high) / 2.0
+}
+
+fn reach(center: Vector, points: [Vector]) -> F64 {
+  var farthest = 0.0
+  for point in points { farthest = max(farthest, point.minus(center).length()) }
+  farthest
 }
 
 pub fn Focus.blend(self, other: Focus, share: F64) -> Focus {

@@ -1,30 +1,71 @@
-// The small canvas, which shows the sheet laid flat.
+// The small canvas, which shows the sheet laid flat. Every tool works here too.
 import browser
 import ../paint/brush
 import ../paint/flat_sheet
-import ../rules/tools { Preview }
+import ../rules/tools { Target, Tool }
+import ../scene/aim { Plan }
 import ../scene/vector { Spot }
 import ../state/game
 
+data Press { pointer: Int, at: Spot }
+
 var size = Spot { x: 0.0, y: 0.0 }
+var press: Press? = none
+
+// A stroke that was begun with another tool, or on another sheet, is dropped.
+task drop_stale_press {
+  restart on game.tool, game.wrapping
+
+  @press = none
+}
 
 fn watch_size(canvas: HTMLCanvasElement) {
   ResizeObserver(_ => @size = brush.size_of(canvas)).observe(canvas)
 }
 
+fn target_of(event: PointerEvent) -> Target? {
+  (sheet, here) = (game.wrapping.sheet, Spot { x: event.x, y: event.y })
+  Plan(sheet, @size).target(sheet, game.tool, @press?.at else here, here)
+}
+
+// A second finger calls the stroke off.
+fn begin(event: PointerEvent) {
+  if event.button != 0 or @press is not none { return abandon() }
+  @press = Press { pointer: event.id, at: Spot { x: event.x, y: event.y } }
+  game.aim_at(target_of(event))
+}
+
+fn finish(event: PointerEvent) {
+  target = if @press?.pointer == event.id { target_of(event) } else { none }
+  abandon()
+  game.use_tool_on(target else return)
+}
+
+fn abandon() {
+  @press = none
+  game.aim_at(none)
+}
+
 pub view Mat() {
   task paint {
-    restart on @size, game.look
+    restart on @size, game.look, game.preview
 
     await next_draw()
     pen = brush.fresh_pen(document.element("canvas#mat"), @size) else return
-    flat_sheet.paint(pen, @size, game.look, Preview {})
+    flat_sheet.paint(pen, @size, game.look, game.preview)
   }
 
   <canvas
     id="mat"
     role="img"
     aria-label="The sheet, laid flat"
+    class.aimed={game.has_aim}
+    class.cutting={game.tool == :cut}
     on.mount={watch_size(element)}
+    on.pointerdown={begin(event)}
+    on.pointermove={game.aim_at(target_of(event))}
+    on.pointerup={finish(event)}
+    on.pointercancel={abandon()}
+    on.pointerleave={game.aim_at(none)}
   ></canvas>
 }

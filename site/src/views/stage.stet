@@ -1,48 +1,67 @@
-// The large canvas, on which the toy can be turned about.
+// The large canvas, on which the toy is turned about and wrapped.
 import browser
 import extra/gestures
 import ../paint/brush
-import ../rules/tools { Preview }
 import ../paint/parcel
-import ../scene/camera { Camera, Focus, Orbit }
+import ../rules/tools { Target }
+import ../scene/aim
+import ../scene/camera { Camera, Focus }
 import ../scene/frame { frames_between }
-import ../scene/tiles { tiles_of }
+import ../scene/tiles { hits_at, tiles_of }
 import ../scene/vector { Spot }
 import ../state/game
+import ../state/motion
 
 var size = Spot { x: 0.0, y: 0.0 }
 var pointers = gestures.Pointers.new()
-var orbit = Orbit {}
 
-live lens = Camera(@orbit, Focus.on(game.wrapping), @size)
-live shown = tiles_of(@lens, game.wrapping.toy, frames_between(game.wrapping, game.wrapping, 1.0))
+live before = motion.swung_from else game.wrapping
+live focus = Focus.on(@before).blend(Focus.on(game.wrapping), motion.progress)
+live lens = Camera(motion.orbit, @focus, @size)
+live frames = frames_between(@before, game.wrapping, motion.progress)
+live shown = tiles_of(@lens, game.wrapping.toy, @frames, ghosts: game.preview.landings)
 
 fn watch_size(canvas: HTMLCanvasElement) {
   ResizeObserver(_ => @size = brush.size_of(canvas)).observe(canvas)
 }
 
+fn target_of(event: PointerEvent) -> Target? {
+  aim.target_among(hits_at(@shown, Spot { x: event.x, y: event.y }), game.wrapping.sheet, game.tool)
+}
+
+fn move_pointer(event: PointerEvent) {
+  if @pointers.move(event) is some(gesture) {
+    motion.follow(gesture)
+    game.aim_at(none)
+  } else {
+    game.aim_at(target_of(event))
+  }
+}
+
+fn lift_pointer(event: PointerEvent) {
+  if @pointers.lift(event) and target_of(event) is some(target) { game.use_tool_on(target) }
+}
+
 pub view Stage() {
   task paint {
-    restart on @shown
+    restart on @shown, game.look, game.preview
 
     await next_draw()
-    canvas = document.element("canvas#stage")
-    pen = brush.fresh_pen(canvas, @size) else return
-    parcel.paint(pen, @lens, @shown, game.look, Preview {})
+    pen = brush.fresh_pen(document.element("canvas#stage"), @size) else return
+    parcel.paint(pen, @lens, @shown, game.look, game.preview)
   }
 
   <canvas
     id="stage"
     role="img"
     aria-label="The giraffe and its paper"
+    class.aimed={game.has_aim}
     on.mount={watch_size(element)}
-    on.pointerdown={@pointers.press(event)}
-    on.pointermove={
-      if @pointers.move(event) is some(motion) {
-        @orbit = @orbit.dragged(motion.dx, motion.dy, growth: motion.scale)
-      }
-    }
-    on.pointerup={@pointers.lift(event)}
+    on.pointerdown={if event.button == 0 { @pointers.press(event) }}
+    on.pointermove={move_pointer(event)}
+    on.pointerup={lift_pointer(event)}
     on.pointercancel={@pointers.cancel(event)}
+    on.pointerleave={game.aim_at(none)}
+    on.wheel.prevent={motion.follow(gestures.wheel(event, always_zooms: true))}
   ></canvas>
 }

@@ -1,0 +1,104 @@
+// What a player does and sees, for the page tests.
+import test_tabs { BrowserTab, TestColor, css, open_tab, wait }
+import ./rules/moves
+import ./rules/presents { Present }
+import ./rules/wrapping { Wrapping }
+import ./scene/aim { Plan }
+import ./scene/camera { Camera, Focus, Orbit }
+import ./scene/vector { Spot, Vector }
+
+pub fn open_shop() -> BrowserTab {
+  tab = open_tab("/")
+  tab.set_frame_rate(5)
+  settle()
+  tab
+}
+
+pub fn settle() { wait(1200ms) }
+
+// The bare faces, doubled faces, loose squares and slits.
+pub fn counts(tab: BrowserTab) -> List<Text> { tab.texts(css(".counts dd")) }
+pub fn says(tab: BrowserTab, words: Str) -> Bool { tab.has_text(css(".advice"), words) }
+
+fn size_of(tab: BrowserTab, canvas: Str) -> Spot {
+  box = tab.bounding_box(css(canvas))
+  Spot { x: box.width, y: box.height }
+}
+
+// The pixel of the mat that's this many squares across and down the calf's sheet.
+pub fn on_mat(tab: BrowserTab, across: F64, down: F64) -> Spot {
+  Plan { corner, scale } = Plan(Present.calf.puzzle().sheet, size_of(tab, "#mat"))
+  Spot { x: corner.x + across * scale, y: corner.y + down * scale }
+}
+
+pub fn point_on_mat(tab: BrowserTab, across: F64, down: F64) {
+  Spot { x, y } = on_mat(tab, across, down)
+  tab.point_at(css("#mat"), x, y)
+}
+
+pub fn mat_color(tab: BrowserTab, across: F64, down: F64) -> TestColor {
+  Spot { x, y } = on_mat(tab, across, down)
+  tab.color_at(css("#mat"), x, y)
+}
+
+pub fn stroke(tab: BrowserTab, from: (F64, F64), to: (F64, F64)) {
+  point_on_mat(tab, from.0, from.1)
+  tab.pointer_down()
+  point_on_mat(tab, to.0, to.1)
+  tab.pointer_up()
+}
+
+pub fn pick_square(tab: BrowserTab, column: Int, row: Int) {
+  middle = (F64(column) + 0.5, F64(row) + 0.5)
+  stroke(tab, middle, middle)
+}
+
+// The pixel of the stage at which a point shows, once the toy has been turned by this many radians.
+pub fn on_stage(
+  tab: BrowserTab,
+  wrapping: Wrapping,
+  x: F64,
+  y: F64,
+  z: F64,
+  turn: F64 = 0.0,
+) -> Spot {
+  orbit = Orbit { yaw: Orbit {}.yaw + turn }
+  Camera(orbit, Focus.on(wrapping), size_of(tab, "#stage")).spot_of(Vector { x, y, z })
+}
+
+pub fn stage_color(tab: BrowserTab, spot: Spot) -> TestColor {
+  tab.color_at(css("#stage"), spot.x, spot.y)
+}
+
+pub fn press_stage(tab: BrowserTab, spot: Spot, drag: F64 = 0.0) {
+  tab.point_at(css("#stage"), spot.x, spot.y)
+  tab.pointer_down()
+  tab.point_at(css("#stage"), spot.x + drag, spot.y)
+  tab.pointer_up()
+  settle()
+}
+
+// Presses the ring on the calf's shoulder, and gives the wrapping that should result.
+pub fn place_on_ring(tab: BrowserTab) -> Wrapping {
+  puzzle = Present.calf.puzzle()
+  press_stage(tab, on_stage(tab, puzzle.start(), 2.0, 1.0, 0.5))
+  moves.after(puzzle.start(), :place(puzzle.touch))
+}
+
+pub fn cut_penciled_slits(tab: BrowserTab) {
+  tab.click("Cut")
+  stroke(tab, (7.0, 4.0), (9.0, 4.0))
+  stroke(tab, (5.0, 8.0), (1.5, 8.0))
+}
+
+pub fn is_red(color: TestColor) -> Bool { color.a == 255 and color.r > 130 and color.g < 60 }
+
+pub fn is_orange(color: TestColor) -> Bool {
+  color.r > 200 and 100 < color.g < 160 and color.b < 60
+}
+
+pub fn is_dark(color: TestColor) -> Bool { color.a == 255 and color.r < 70 and color.g < 90 }
+
+pub fn is_golden(color: TestColor) -> Bool {
+  color.a == 255 and color.r > color.g and color.g > color.b + 25
+}

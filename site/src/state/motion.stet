@@ -1,0 +1,34 @@
+// The things that move on the stage. A move takes effect at once, and the picture catches up here.
+import extra/gestures
+import ../rules/wrapping { Wrapping }
+import ../scene/camera { Orbit }
+import ../scene/vector { eased }
+
+const swing_ms = 480.0
+
+pub var orbit = Orbit {}
+
+// While the paper is swinging, these say where it came from and how far along it is.
+pub var swung_from: Wrapping? = none
+pub var progress = 1.0
+
+pub action swing_from(before: Wrapping) {
+  restart if running
+
+  @swung_from = before
+  @progress = if prefers_stillness() { 1.0 } else { 0.0 }
+  start = await Window.next_frame()
+  while @progress < 1.0 { @progress = await next_share(start, swing_ms) }
+  @swung_from = none
+}
+
+pub fn follow(gesture: gestures.Motion) {
+  @orbit = @orbit.dragged(gesture.dx, gesture.dy, growth: gesture.scale)
+}
+
+fn next_share(start: F64, length_ms: F64) -> F64 {
+  now = await Window.next_frame()
+  eased(min((now - start) / length_ms, 1.0))
+}
+
+fn prefers_stillness() -> Bool { Window.matches_media("(prefers-reduced-motion: reduce)") }

@@ -1,0 +1,39 @@
+// What the shopkeeper says.
+import ../rules/puzzle { Puzzle }
+import ../rules/refusal { Refusal }
+import ../rules/tools { Target, Tool }
+import ../rules/wrapping { Wrapping }
+
+pub table for_refusal(refusal: Refusal) -> Str {
+  :would_tear(_)    => "That would tear the sheet at the jagged marks. It needs a slit there or close by."
+  :wood_in_the_way  => "The giraffe is in the way."
+  :out_of_slits     => "That would be one slit too many. Lengthen one that you have, or tape one up."
+  :would_fall_apart => "That would cut a piece right off, and this is the shop's last sheet."
+  :not_placed       => "Place the sheet against the giraffe first."
+  :nothing_to_fold  => "There's no flap to fold there."
+  :missed           => "There's no paper there."
+}
+
+// Why a tool has no move to make on a target.
+pub fn for_no_move(tool: Tool, target: Target, wrapping: Wrapping) -> Str {
+  if tool == :cut { return "Mind the giraffe! Cut along a line of the paper." }
+  if not wrapping.is_placed() { return for_refusal(:not_placed) }
+  match target {
+    :square(square) if wrapping.is_on_wood(square) =>
+      "That square already lies on the wood. Pick a pale one."
+    :face(_) => "No flap reaches that face yet."
+    else => for_refusal(:nothing_to_fold)
+  }
+}
+
+pub fn guidance(tool: Tool, puzzle: Puzzle, wrapping: Wrapping) -> Str {
+  match tool {
+    :place if wrapping.is_placed() => "Bright squares lie on the wood. Pick another square or face, turn the sheet, or go on to Cut and Fold."
+    :place if puzzle.marks.has(:touch) => "One sheet left, and it's a giraffe. Pick the face with the blue ring, and the sheet's brass pin will touch there first."
+    :place =>
+      "Pick a square of the sheet for the brass pin, and then the face that it should touch first."
+    :cut if puzzle.marks.has(:slits) => "Drag along each dashed line on the green mat to slit it, and then go on to Fold. Pick a slit to tape it up."
+    :cut => "Drag along a grid line on the green mat. A straight slit counts as one, however long. Pick a slit to tape it up."
+    :fold => "Pick a pale flap to fold it down, or a folded one to open it. Drag the giraffe to see its other side."
+  }
+}

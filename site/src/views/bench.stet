@@ -1,0 +1,51 @@
+// The tools and the cutting mat.
+import icons { Icon }
+import ../rules/tools { Tool }
+import ../state/game
+import ./mat { Mat }
+
+pub view Bench() {
+  <section class="bench" aria-label="Workbench">
+    <hgroup>
+      <h2>{game.present.title}</h2>
+      <p>{game.puzzle.blurb}</p>
+    </hgroup>
+    <div class="tools" role="group" aria-label="Tool">
+      for tool in Tool.all { <ToolButton tool={tool}/> }
+    </div>
+    <div class="mat">
+      <div class="window"><Mat/></div>
+      <footer>
+        if game.tool == :place { <SheetButtons/> } else { <Legend/> }
+      </footer>
+    </div>
+  </section>
+}
+
+view ToolButton(tool: Tool) {
+  <button aria-pressed={game.tool == tool} on.click={game.choose_tool(tool)}>
+    match tool {
+      :place => <Icon name={icons.pin}/>
+      :cut => <Icon name={icons.scissors}/>
+      :fold => <Icon name={icons.origami}/>
+    }
+    {tool.label}
+  </button>
+}
+
+view SheetButtons() {
+  <button disabled={not game.wrapping.is_placed()} on.click={game.turn_sheet()}>
+    <Icon name={icons.rotate_cw}/>"Turn sheet"
+  </button>
+  <button disabled={not game.wrapping.is_placed()} on.click={game.make(:hold(game.wrapping.pin))}>
+    <Icon name={icons.hand}/>"Lift off"
+  </button>
+}
+
+view Legend() {
+  color = game.look.print.broad
+
+  <span><i style.background-color={color}></i>"On the wood"</span>
+  <span><i class="loose" style.background-color={color}></i>"Loose"</span>
+  <span><Icon name={icons.layers_2}/>"Doubled"</span>
+}
