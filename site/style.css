@@ -75,6 +75,8 @@ canvas { position: absolute; inset: 0; width: 100%; height: 100%; border-radius:
 .counts > :first-child dd { font-size: 2.8rem }
 .counts small { color: inherit; font: 400 0.85rem var(--font-sans) }
 
+.corner { position: absolute; inset: 2.6rem 0.75rem auto auto; background: rgb(255 255 255 / 0.85); color: var(--pine) }
+
 .advice {
   display: flex;
   align-items: center;
@@ -116,3 +118,6 @@ canvas { position: absolute; inset: 0; width: 100%; height: 100%; border-radius:
 .mat footer button { background: var(--cream); color: var(--pine) }
 .mat i { width: 0.9rem; height: 0.9rem; border: 1px solid #fff; border-radius: 3px }
 .mat .loose { box-shadow: inset 0 0 0 1rem rgb(255 252 245 / 0.72) }
+
+.actions { display: flex; flex-wrap: wrap; justify-content: space-between }
+.actions button { padding-inline: 0.5rem }

@@ -120,3 +120,44 @@ test "a stroke that's interrupted, or joined by a second finger, cuts nothing" {
   tab.finger_up()
   expect counts(tab)[3] == "1 of 4"
 }
+
+test "undo and redo step through moves, and a refusal isn't a step" {
+  tab = open_shop()
+  expect tab.is_disabled("Undo") and tab.is_disabled("Start over")
+  _ = place_on_ring(tab)
+  tab.click("Fold")
+  pick_square(tab, 7, 6)
+  tab.click("Undo")
+  expect counts(tab) == untouched and tab.is_disabled("Undo")
+  tab.click("Redo")
+  expect counts(tab) == on_its_flank and tab.is_disabled("Redo")
+
+  cut_penciled_slits(tab)
+  tab.click("Start over")
+  expect counts(tab) == untouched
+  tab.click("Undo")
+  expect counts(tab) == ["29 of 38", "0", "31", "2 of 4"]
+}
+
+test "a hint is shown before it's taken, and goes once it's out of date" {
+  tab = open_shop()
+  tab.click("Hint")
+  expect counts(tab) == untouched
+  tab.click("Do it")
+  expect counts(tab) == on_its_flank
+  tab.click("Hint")
+  expect says(tab, "cut along the yellow line") and mat_color(tab, 3.5, 7.89).b < 80
+  tab.click("Undo")
+  expect not tab.is_visible("Do it")
+}
+
+test "finding bare wood turns to a hidden face" {
+  tab = open_shop()
+  flat = place_on_ring(tab)
+  stripe = on_stage(tab, flat, -0.3, 1.3, 0.5)
+  expect is_red(stage_color(tab, stripe))
+  tab.click("Find bare wood")
+  tab.click("Find bare wood")
+  player.settle()
+  expect says(tab, "Wood still shows") and not is_red(stage_color(tab, stripe))
+}

@@ -12,6 +12,14 @@ pub table Tool | label: Str {
   fold         | "Fold"
 }
 
+pub fn Tool.that_makes(move: Move) -> Tool {
+  match move {
+    :hold(_) | :place(_) => :place
+    :cut(_) | :tape(_) => :cut
+    :fold(_) | :unfold(_) => :fold
+  }
+}
+
 pub type Target = face(Face) | square(Square) | joints(List<Joint>)
 
 pub fn Tool.move_for(self, wrapping: Wrapping, target: Target) -> Move? {

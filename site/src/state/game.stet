@@ -1,4 +1,8 @@
 // The present that's being wrapped, and the tool in the player's hand.
+import extra/undo
+import ../rules/toy { Face }
+import ../rules/wrapping { Wrapping }
+import ../scene/viewpoint
 import ../paint/look { Look }
 import ../rules/moves { Move }
 import ../rules/presents { Present }
@@ -7,15 +11,19 @@ import ../rules/tools { Preview, Target, Tool }
 import ./motion
 import ./words
 
-pub type Notice = quiet | refused(reason: Text, tears: List<Joint>)
+pub type Notice = quiet | refused(reason: Text, tears: List<Joint>) | hint(Move) | bare_face(Face)
 
 pub var present = Present.calf
 pub var wrapping = Present.calf.puzzle().start()
 pub var tool = Tool.place
 pub var notice = Notice.quiet
 var aimed: Target? = none
+var history = undo.History<Wrapping>.new()
 
 pub live puzzle = @present.puzzle()
+pub live can_undo = @history.can_undo()
+pub live can_redo = @history.can_redo()
+pub live is_untouched = @wrapping == @puzzle.start()
 pub live look = Look.of(@present, @wrapping)
 
 live aimed_move = if @aimed is some(target) { @tool.move_for(@wrapping, target) } else { none }
@@ -25,6 +33,8 @@ live aimed_preview = @aimed_move.map(move => Preview.of(@wrapping, move)) else P
 // A tear stays marked until the next move, so that the player can fetch the scissors.
 pub live preview = match @notice {
   :quiet => @aimed_preview
+  :hint(move) => if @has_aim { @aimed_preview } else { Preview.of(@wrapping, move) }
+  :bare_face(face) => Preview { ..@aimed_preview, face }
   :refused(_, tears) => Preview { ..@aimed_preview, tears: tears + @aimed_preview.tears }
 }
 
@@ -56,7 +66,53 @@ pub fn make(move: Move) {
     return
   }
 
-  motion.swing_from(@wrapping)
+  go_to(next)
+}
+
+pub fn start_over() {
+  go_to(@puzzle.start())
+  @tool = :place
+}
+
+pub fn step_back() {
+  before = @wrapping
+  if @history.undo(edit @wrapping) { show_change_from(before) }
+}
+
+pub fn step_forward() {
+  before = @wrapping
+  if @history.redo(edit @wrapping) { show_change_from(before) }
+}
+
+fn go_to(next: Wrapping) {
+  before = @wrapping
+  if next != before { @history.record(before) }
   @wrapping = next
+  show_change_from(before)
+}
+
+fn show_change_from(before: Wrapping) {
+  motion.swing_from(before)
   @notice = :quiet
+  @aimed = none
+}
+
+pub fn ask_for_hint() {
+  @aimed = none
+  if @puzzle.hint(@wrapping) is some(move) { @notice = :hint(move) }
+}
+
+pub fn follow_hint() {
+  :hint(move) = @notice else return
+  @tool = Tool.that_makes(move)
+  make(move)
+}
+
+// Each call goes on to another bare face.
+pub fn find_bare_wood() {
+  bare = @look.tally.bare
+  last = if @notice is :bare_face(face) { bare.find(face) else -1 } else { -1 }
+  next = bare.get(last + 1) else bare.first() else return
+  @notice = :bare_face(next)
+  motion.glide_to(viewpoint.showing(@wrapping.toy, next, motion.orbit))
 }

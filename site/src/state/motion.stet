@@ -5,6 +5,7 @@ import ../scene/camera { Orbit }
 import ../scene/vector { eased }
 
 const swing_ms = 480.0
+const glide_ms = 600.0
 
 pub var orbit = Orbit {}
 
@@ -22,7 +23,22 @@ pub action swing_from(before: Wrapping) {
   @swung_from = none
 }
 
+pub action glide_to(goal: Orbit) {
+  restart if running
+
+  from = @orbit
+  var share = if prefers_stillness() { 1.0 } else { 0.0 }
+  start = await Window.next_frame()
+  while share < 1.0 {
+    share = await next_share(start, glide_ms)
+    @orbit = from.blend(goal, share)
+  }
+
+  @orbit = goal
+}
+
 pub fn follow(gesture: gestures.Motion) {
+  glide_to.stop()
   @orbit = @orbit.dragged(gesture.dx, gesture.dy, growth: gesture.scale)
 }
 

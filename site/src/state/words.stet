@@ -1,4 +1,5 @@
 // What the shopkeeper says.
+import ../rules/moves { Move }
 import ../rules/puzzle { Puzzle }
 import ../rules/refusal { Refusal }
 import ../rules/tools { Target, Tool }
@@ -12,6 +13,13 @@ pub table for_refusal(refusal: Refusal) -> Str {
   :not_placed       => "Place the sheet against the giraffe first."
   :nothing_to_fold  => "There's no flap to fold there."
   :missed           => "There's no paper there."
+}
+
+pub table for_hint(move: Move) -> Str {
+  :hold(_) or :place(_)  => "The shopkeeper would lay the sheet flat, with the yellow square on the yellow face."
+  :cut(_)                => "The shopkeeper would cut along the yellow line."
+  :tape(_)               => "The shopkeeper would tape up the yellow slit."
+  :fold(_) or :unfold(_) => "The shopkeeper would fold the yellow flap next."
 }
 
 // Why a tool has no move to make on a target.

@@ -19,7 +19,25 @@ pub view Bench() {
         if game.tool == :place { <SheetButtons/> } else { <Legend/> }
       </footer>
     </div>
+    <Actions/>
   </section>
+}
+
+view Actions() {
+  <div class="actions">
+    <button class="ghost" disabled={not game.can_undo} on.click={game.step_back()}>
+      <Icon name={icons.undo_2}/>"Undo"
+    </button>
+    <button class="ghost" disabled={not game.can_redo} on.click={game.step_forward()}>
+      <Icon name={icons.redo_2}/>"Redo"
+    </button>
+    <button class="ghost" disabled={game.is_untouched} on.click={game.start_over()}>
+      <Icon name={icons.refresh_ccw}/>"Start over"
+    </button>
+    <button class="ghost" disabled={game.look.tally.is_wrapped()} on.click={game.ask_for_hint()}>
+      <Icon name={icons.lightbulb}/>"Hint"
+    </button>
+  </div>
 }
 
 view ToolButton(tool: Tool) {

@@ -9,6 +9,9 @@ pub view Counter() {
   <section class="counter" aria-label="Counter">
     <div class="window"><Stage/></div>
     <Counts/>
+    <button class="corner" on.click={game.find_bare_wood()}>
+      <Icon name={icons.search}/>"Find bare wood"
+    </button>
     <div class="advice" class.refused={game.notice is :refused(_, _)} role="status"><Advice/></div>
   </section>
 }
@@ -16,6 +19,11 @@ pub view Counter() {
 view Advice() {
   match game.notice {
     :quiet => <p>{words.guidance(game.tool, game.puzzle, game.wrapping)}</p>
+    :bare_face(_) => <p>"Wood still shows on the yellow face."</p>
+    :hint(move) => {
+      <p>{words.for_hint(move)}</p>
+      <button class="primary" on.click={game.follow_hint()}>"Do it"</button>
+    }
     :refused(reason, _) => {
       <Icon name={icons.triangle_alert}/>
       <p>{reason}</p>
