@@ -97,7 +97,7 @@ canvas { position: absolute; inset: 0; width: 100%; height: 100%; border-radius:
 
 /* The bench holds the tools and the cutting mat. */
 .bench { display: flex; flex-direction: column; gap: 0.6rem }
-.bench h2 { margin: 0; color: var(--pine); font-size: 1.5rem }
+.bench h2 { margin: 0; color: var(--pine); font: 700 1.5rem var(--font-heading) }
 .bench hgroup p { margin: 0.1rem 0 0 }
 
 .tools { display: grid; grid-template-columns: repeat(3, 1fr); gap: 0.5rem }
@@ -121,3 +121,44 @@ canvas { position: absolute; inset: 0; width: 100%; height: 100%; border-radius:
 
 .actions { display: flex; flex-wrap: wrap; justify-content: space-between }
 .actions button { padding-inline: 0.5rem }
+
+/* The finale. */
+.gift-tag {
+  position: absolute;
+  inset: 3.6rem 1.1rem auto auto;
+  padding: 1.7rem 1rem 1rem;
+  border-radius: 2.5rem 2.5rem 8px 8px;
+  background: var(--cream);
+  box-shadow: 0 6px 18px rgb(20 60 60 / 0.25);
+  color: var(--pine);
+  text-align: center;
+  transform-origin: 50% -3rem;
+  animation: swing-in 0.9s ease-out;
+}
+
+.gift-tag::before {
+  content: "";
+  position: absolute;
+  inset: -3.6rem auto auto calc(50% - 6px);
+  width: 12px;
+  height: 4.9rem;
+  background:
+    linear-gradient(var(--berry) 0 0) top / 2px calc(100% - 6px) no-repeat,
+    radial-gradient(circle, #a6d2ca 5px, #0000 6px) bottom / 12px 12px no-repeat;
+}
+
+.gift-tag h2 { margin: 0; color: var(--berry); font: 700 1.7rem var(--font-heading) }
+.gift-tag ul { margin: 0.4rem 0 0.7rem; padding: 0; list-style: none; text-align: start; font-size: 0.85rem }
+.gift-tag li span { font-size: 1.1rem }
+.gift-tag .earned span { color: #d99400 }
+
+.confetti { position: absolute; inset: 0; overflow: hidden; pointer-events: none }
+.confetti i { position: absolute; top: -1.5rem; width: 8px; height: 14px; animation: fall linear }
+
+@keyframes swing-in { from { rotate: -50deg; opacity: 0 } 60% { rotate: 6deg; opacity: 1 } }
+@keyframes fall { to { transform: translate(3rem, 100vh) rotate3d(1, 1, 1, 900deg) } }
+
+@media (prefers-reduced-motion: reduce) {
+  .gift-tag { animation: none }
+  .confetti { display: none }
+}

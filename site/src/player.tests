@@ -91,6 +91,28 @@ pub fn cut_penciled_slits(tab: BrowserTab) {
   stroke(tab, (5.0, 8.0), (1.5, 8.0))
 }
 
+// Presses squares in the order in which the paper reaches them, until no wood shows. It goes by
+// what the mat shows, where a loose square is pale.
+pub fn wrap_the_calf(tab: BrowserTab) {
+  _ = place_on_ring(tab)
+  cut_penciled_slits(tab)
+  tab.click("Fold")
+  parcel = Present.calf.puzzle().solved()
+  for step in parcel.sheet.walk(parcel.pin, _ => true) {
+    (column, row) = (step.to().column, step.to().row)
+    if not spare_squares.has((column, row)) and is_pale(tab, column, row) {
+      pick_square(tab, column, row)
+    }
+  }
+}
+
+pub const spare_squares = [(0, 4), (5, 1)]
+
+fn is_pale(tab: BrowserTab, column: Int, row: Int) -> Bool {
+  broad_stripe = if (column + row) % 2 == 0 { 0.2 } else { 0.7 }
+  not is_red(mat_color(tab, F64(column) + broad_stripe, F64(row) + broad_stripe))
+}
+
 pub fn is_red(color: TestColor) -> Bool { color.a == 255 and color.r > 130 and color.g < 60 }
 
 pub fn is_orange(color: TestColor) -> Bool {

@@ -35,6 +35,7 @@ pub fn paint(pen: Pen, camera: Camera, tiles: [Tile], look: Look, preview: Previ
 
 // The horns and the tail are felt, so they lie flat once there's paper over them.
 fn trimmings_shown(look: Look, anatomy: Anatomy) -> List<Trimming> {
+  if look.tally.is_wrapped() { return [:bow] }
   [Trimming.horns, :tail].filter(trimming => look.tally.bare.has(trimming.face(anatomy)))
 }
 
@@ -52,6 +53,8 @@ fn paint_tile(pen: Pen, tile: Tile, look: Look, anatomy: Anatomy) {
 fn mark_tile(pen: Pen, tile: Tile, look: Look, preview: Preview) {
   match tile.subject {
     :wood(face) => marks.mark_face(pen, look, preview, face)
+    // A finished parcel shows only its stripes, and leaves the marks to the mat.
+    :paper(square) if look.tally.is_wrapped() and look.layers[square] > 0 => {}
     :paper(square) => marks.mark_square(pen, look, preview, square)
     :ghost => {}
   }

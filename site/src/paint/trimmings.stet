@@ -1,15 +1,16 @@
 // The parts that stick out of a face. They're only for show, and the rules know nothing of them.
+import math { pi, tau }
 import ../rules/toy { Face }
 import ../scene/camera { Camera }
 import ../scene/vector { Spot, Vector }
 import ./brush { Pen }
 import ./wood { Anatomy, maple, walnut }
 
-pub type Trimming = horns | tail
+pub type Trimming = horns | tail | bow
 
 pub fn Trimming.face(self, anatomy: Anatomy) -> Face {
   match self {
-    :horns => Face { cube: anatomy.head, normal: :up }
+    :horns | :bow => Face { cube: anatomy.head, normal: :up }
     :tail => Face { cube: anatomy.rump, normal: :west }
   }
 }
@@ -26,6 +27,7 @@ pub fn Trimming.paint(self, pen: Pen, camera: Camera, anatomy: Anatomy) {
   match self {
     :horns => paint_horns(pen, local)
     :tail => paint_tail(pen, local)
+    :bow => paint_bow(pen, local)
   }
 }
 
@@ -59,4 +61,21 @@ fn paint_tail(pen: Pen, camera: Camera) {
     (-0.03, 0.3, 0.0), (-0.2, 0.22, 0.0), (-0.32, 0.04, 0.0), (-0.37, -0.2, 0.0),
   ])
   rod(pen, camera, walnut, 0.18, [(-0.37, -0.22, 0.0), (-0.39, -0.4, 0.0)])
+}
+
+// A rosette of six loops, painted from the back.
+fn paint_bow(pen: Pen, camera: Camera) {
+  var headings =
+    List.filled_by(6, i => Vector { x: 1.0 }.rotated(Vector { y: 1.0 }, F64(i) * tau / 6.0))
+  headings.sort_with((a, b) => a.dot(camera.toward_eye) < b.dot(camera.toward_eye))
+  for heading in headings {
+    ribbon = List.filled_by(17, i => along_loop(heading, F64(i) / 16.0))
+    rod(pen, camera, "#b9800c", 0.16, ribbon)
+    rod(pen, camera, "#fbc933", 0.12, ribbon)
+  }
+}
+
+fn along_loop(heading: Vector, share: F64) -> (F64, F64, F64) {
+  (length, rise) = (0.8 * (pi * share).sin(), 1.25 * share)
+  (heading.x * length * rise.cos(), 0.07 + length * rise.sin(), heading.z * length * rise.cos())
 }

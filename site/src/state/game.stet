@@ -1,5 +1,6 @@
 // The present that's being wrapped, and the tool in the player's hand.
 import extra/undo
+import ../rules/tally
 import ../rules/toy { Face }
 import ../rules/wrapping { Wrapping }
 import ../scene/viewpoint
@@ -24,6 +25,8 @@ pub live puzzle = @present.puzzle()
 pub live can_undo = @history.can_undo()
 pub live can_redo = @history.can_redo()
 pub live is_untouched = @wrapping == @puzzle.start()
+pub live stars = tally.stars_for(@wrapping, @puzzle.par())
+pub live is_wrapped = @look.tally.is_wrapped()
 pub live look = Look.of(@present, @wrapping)
 
 live aimed_move = if @aimed is some(target) { @tool.move_for(@wrapping, target) } else { none }
@@ -93,6 +96,7 @@ fn go_to(next: Wrapping) {
 
 fn show_change_from(before: Wrapping) {
   motion.swing_from(before)
+  if not @is_wrapped { motion.stop_spinning() }
   @notice = :quiet
   @aimed = none
 }

@@ -1,4 +1,5 @@
 // The things that move on the stage. A move takes effect at once, and the picture catches up here.
+import math { tau }
 import extra/gestures
 import ../rules/wrapping { Wrapping }
 import ../scene/camera { Orbit }
@@ -6,6 +7,7 @@ import ../scene/vector { eased }
 
 const swing_ms = 480.0
 const glide_ms = 600.0
+const spin_ms = 8000.0
 
 pub var orbit = Orbit {}
 
@@ -37,8 +39,30 @@ pub action glide_to(goal: Orbit) {
   @orbit = goal
 }
 
+// Turns the parcel twice, and tips it to show its top and then its underside.
+pub action spin() {
+  restart if running
+
+  glide_to.stop()
+  from = @orbit
+  var share = 0.0
+  start = await Window.next_frame()
+  while share < 1.0 {
+    share = await next_share(start, spin_ms)
+    level = from.blend(Orbit {}, min(share * 8.0, 1.0))
+    @orbit = Orbit {
+      ..level,
+      yaw: level.yaw + 2.0 * tau * share,
+      pitch: level.pitch + 0.55 * (tau * share).sin(),
+    }
+  }
+}
+
+pub fn stop_spinning() { spin.stop() }
+
 pub fn follow(gesture: gestures.Motion) {
   glide_to.stop()
+  spin.stop()
   @orbit = @orbit.dragged(gesture.dx, gesture.dy, growth: gesture.scale)
 }
 
@@ -47,4 +71,4 @@ fn next_share(start: F64, length_ms: F64) -> F64 {
   eased(min((now - start) / length_ms, 1.0))
 }
 
-fn prefers_stillness() -> Bool { Window.matches_media("(prefers-reduced-motion: reduce)") }
+pub fn prefers_stillness() -> Bool { Window.matches_media("(prefers-reduced-motion: reduce)") }

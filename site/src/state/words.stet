@@ -2,6 +2,7 @@
 import ../rules/moves { Move }
 import ../rules/puzzle { Puzzle }
 import ../rules/refusal { Refusal }
+import ../rules/tally { Star }
 import ../rules/tools { Target, Tool }
 import ../rules/wrapping { Wrapping }
 
@@ -44,4 +45,16 @@ pub fn guidance(tool: Tool, puzzle: Puzzle, wrapping: Wrapping) -> Str {
     :cut => "Drag along a grid line on the green mat. A straight slit counts as one, however long. Pick a slit to tape it up."
     :fold => "Pick a pale flap to fold it down, or a folded one to open it. Drag the giraffe to see its other side."
   }
+}
+
+pub fn praise(stars: [Star]) -> Str {
+  if not stars.has(:tidy) {
+    return "No wood shows! Fold down the pale flaps for another star."
+  }
+
+  if not stars.has(:thrifty) {
+    return "Neatly done, though it can be managed with fewer slits."
+  }
+
+  "Beautiful. Nobody will ever guess what's inside."
 }

@@ -3,21 +3,27 @@ import icons { Icon }
 import ../state/game
 import ../state/words
 import ./counts { Counts }
+import ./finale { Finale }
 import ./stage { Stage }
 
 pub view Counter() {
   <section class="counter" aria-label="Counter">
     <div class="window"><Stage/></div>
     <Counts/>
-    <button class="corner" on.click={game.find_bare_wood()}>
-      <Icon name={icons.search}/>"Find bare wood"
-    </button>
+    if game.is_wrapped {
+      <Finale/>
+    } else {
+      <button class="corner" on.click={game.find_bare_wood()}>
+        <Icon name={icons.search}/>"Find bare wood"
+      </button>
+    }
     <div class="advice" class.refused={game.notice is :refused(_, _)} role="status"><Advice/></div>
   </section>
 }
 
 view Advice() {
   match game.notice {
+    :quiet if game.is_wrapped => <p>{words.praise(game.stars)}</p>
     :quiet => <p>{words.guidance(game.tool, game.puzzle, game.wrapping)}</p>
     :bare_face(_) => <p>"Wood still shows on the yellow face."</p>
     :hint(move) => {

@@ -1,0 +1,48 @@
+import test_tabs { css, wait }
+import ../player {
+  counts, is_dark, mat_color, on_stage, open_shop, pick_square, says, spare_squares, stage_color,
+  stroke, wrap_the_calf,
+}
+import ../rules/presents { Present }
+
+with test_tabs
+
+test "the calf is wrapped by the fold that covers its last face, and no sooner" {
+  set_time_limit(3m)
+  tab = open_shop()
+  wrap_the_calf(tab)
+  stars = css(".gift-tag li")
+  expect tab.is_visible("Wrapped!") and counts(tab) == ["0 of 38", "0", "2", "2 of 4"]
+  expect tab.texts(stars) == ["★ No wood shows", "☆ No flap left loose", "★ No more slits than par"]
+  tab.click("Undo")
+  expect not tab.is_visible("Wrapped!") and counts(tab)[0] != "0 of 38"
+  tab.click("Redo")
+
+  expect not is_dark(mat_color(tab, 0.28, 4.55))
+  for (column, row) in spare_squares { pick_square(tab, column, row) }
+  expect counts(tab) == ["0 of 38", "2", "0", "2 of 4"] and says(tab, "Nobody will ever guess")
+  expect is_dark(mat_color(tab, 0.28, 4.55))
+
+  tab.click("Cut")
+  stroke(tab, (8.0, 7.5), (8.0, 7.5))
+  expect tab.texts(stars) == ["★ No wood shows", "★ No flap left loose", "☆ No more slits than par"]
+}
+
+test "the finished parcel spins, and comes to rest" {
+  set_time_limit(3m)
+  tab = open_shop()
+  wrap_the_calf(tab)
+  for (column, row) in spare_squares { pick_square(tab, column, row) }
+
+  // The rump leaves this spot and comes back to it on each turn.
+  rump = on_stage(tab, Present.calf.puzzle().solved(), -0.3, 1.3, 0.5)
+  var departures = 0, was_there = true
+  for _ in 0..45 {
+    wait(200ms)
+    is_there = stage_color(tab, rump).a > 200
+    if was_there and not is_there { departures += 1 }
+    was_there = is_there
+  }
+
+  expect departures >= 2 and player.is_red(stage_color(tab, rump))
+}
