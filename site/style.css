@@ -26,7 +26,29 @@ body { background: var(--cream) }
 .shop > header { display: flex; align-items: center; gap: 0.5rem 0.75rem }
 .shop h1 { margin: 0; color: var(--pine); font-size: 1.6rem; white-space: nowrap }
 
-.shop > main {
+.shelf { margin-inline-start: auto; gap: 0.25rem; border: 0; box-shadow: none }
+
+.shelf [role="tab"] {
+  display: grid;
+  grid-template-columns: auto auto;
+  gap: 0 0.45rem;
+  justify-items: start;
+  height: auto;
+  margin: 0;
+  padding: 0.35rem 0.7rem;
+  border: 0;
+  border-radius: 10px;
+  box-shadow: none;
+  color: var(--pine);
+  line-height: 1.2;
+}
+
+.shelf [aria-selected="true"] { background: #d5ebe4 }
+.shelf svg { grid-row: span 2; width: 25px; height: 35px; fill: #d9962b; shape-rendering: crispEdges }
+.shelf .stars { color: #a86f00 }
+
+.floor {
+  padding: 0;
   display: grid;
   grid-template: minmax(0, 1fr) / minmax(0, 1fr) clamp(21rem, 33%, 32rem);
   gap: 1.25rem;

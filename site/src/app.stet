@@ -1,9 +1,14 @@
+import widgets/tabs
 import ./views/bench { Bench }
 import ./views/counter { Counter }
+import ./views/shelf { Shelf }
 
 view Page() {
-  <div class="shop light">
-    <header><h1>"Gift Wrap a Giraffe"</h1></header>
-    <main><Counter/><Bench/></main>
-  </div>
+  <main class="shop light">
+    <header>
+      <h1>"Gift Wrap a Giraffe"</h1>
+      <Shelf/>
+    </header>
+    <tabs.Panel id="shelf" class="floor"><Counter/><Bench/></tabs.Panel>
+  </main>
 }

@@ -1,5 +1,6 @@
 // Works out where the paper goes when it's placed or folded. `Wrapping` then accepts or refuses
 // that.
+import json { Json }
 import ./pose { Bend, Pose }
 import ./refusal { Refusal }
 import ./sheet { Sheet, Square, Step }
@@ -9,6 +10,7 @@ import ./wrapping { Poses, Wrapping }
 
 // Which square touches which face first, and by how many quarters the sheet is turned.
 pub data Touch { square: Square, face: Face, quarters: Int }
+Touch is Json
 
 // The sheet hangs flat behind the toy, without touching it.
 pub fn held_clear(toy: Toy, sheet: Sheet, pin: Square) -> Wrapping {

@@ -1,4 +1,5 @@
 // All that a player can do to the paper.
+import json { Json }
 import ./folding { Touch }
 import ./sheet { Joint, Square, Step }
 import ./toy { Face }
@@ -11,6 +12,8 @@ pub type Move =
   | unfold(Step)
   | cut(List<Joint>)
   | tape(Joint)
+
+Move is Json
 
 pub fn after(wrapping: Wrapping, move: Move) -> Wrapping {
   // No move changes the toy, adds or removes paper, or grants more slits.

@@ -1,4 +1,5 @@
 // The shop's five giraffes, each with its sheet and one way to wrap it.
+import json { Json }
 import ./folding { Touch }
 import ./puzzle { Puzzle, slit_below, slit_right_of }
 import ./sheet { Sheet, Square }
@@ -12,6 +13,10 @@ pub table Present | title: Str {
   tall            | "The Tall Order"
   grand           | "The Showpiece"
 }
+
+Present is Json
+
+pub fn Present.next(self) -> Present? { Present.all.get(Int(self) + 1) }
 
 pub fn Present.puzzle(self) -> Puzzle {
   match self {

@@ -55,7 +55,7 @@ pub fn Puzzle.solved(self) -> Wrapping {
 // work where it can, and otherwise lays the sheet out afresh.
 pub fn Puzzle.hint(self, wrapping: Wrapping) -> Move? {
   goal = @solved()
-  if wrapping.poses == goal.poses { return none }
+  if wrapping.poses == goal.poses and wrapping.sheet.slit_count() <= @par() { return none }
   if wrapping.poses[wrapping.pin] != goal.poses[wrapping.pin] { return :place(@touch) }
   @moves_toward(goal, wrapping).first_where(move => moves.is_allowed(wrapping, move))
     else :place(@touch)

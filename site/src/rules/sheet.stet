@@ -1,4 +1,5 @@
 // The sheet as it lies flat: its squares, the joints between them and the slits cut in it.
+import json { Json }
 import ./refusal { Refusal }
 
 pub table Side | columns: Int | rows: Int {
@@ -8,7 +9,10 @@ pub table Side | columns: Int | rows: Int {
   top          | 0            | -1
 }
 
+Side is Json
+
 pub data Square { column: Int, row: Int }
+Square is Json
 
 pub fn Square.beside(self, side: Side) -> Square {
   Square { column: @column + side.columns, row: @row + side.rows }
@@ -16,9 +20,11 @@ pub fn Square.beside(self, side: Side) -> Square {
 
 // The edge that two squares share. `second` is to the right of `first`, or below it.
 pub data Joint { first: Square, second: Square }
+Joint is Json
 
 // A joint as it's crossed in one direction, by leaving `from` through its `side`.
 pub data Step { from: Square, side: Side }
+Step is Json
 
 pub fn Step.to(self) -> Square { @from.beside(@side) }
 

@@ -1,4 +1,5 @@
 // Whole-number geometry. x runs from the toy's tail to its nose, y is up, and z is toward you.
+import json { Json }
 
 pub table Direction | x: Int | y: Int | z: Int {
   east              | 1      | 0      | 0
@@ -8,6 +9,8 @@ pub table Direction | x: Int | y: Int | z: Int {
   south             | 0      | 0      | 1
   north             | 0      | 0      | -1
 }
+
+Direction is Json
 
 pub fn Direction.opposite(self) -> Direction {
   claim result.x == -@x and result.y == -@y and result.z == -@z
@@ -23,6 +26,7 @@ pub fn Direction.opposite(self) -> Direction {
 }
 
 pub data Point { x: Int, y: Int, z: Int }
+Point is Json
 
 pub fn Point.moved(self, direction: Direction, steps: Int = 1) -> Point {
   Point { x: @x + direction.x * steps, y: @y + direction.y * steps, z: @z + direction.z * steps }

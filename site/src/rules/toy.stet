@@ -1,7 +1,9 @@
 // A wooden toy made of cubes, and the faces of it that have to be covered.
+import json { Json }
 import ./space { Direction, Point }
 
 pub data Face { cube: Point, normal: Direction }
+Face is Json
 
 // Centers are measured in half cubes, which makes those of cubes, faces and edges whole numbers.
 pub fn Face.center(self) -> Point {

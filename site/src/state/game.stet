@@ -9,23 +9,27 @@ import ../rules/moves { Move }
 import ../rules/presents { Present }
 import ../rules/sheet { Joint }
 import ../rules/tools { Preview, Target, Tool }
+import ../rules/attempt { Attempt }
+import ./progress
 import ./motion
 import ./words
 
 pub type Notice = quiet | refused(reason: Text, tears: List<Joint>) | hint(Move) | bare_face(Face)
 
 pub var present = Present.calf
-pub var wrapping = Present.calf.puzzle().start()
 pub var tool = Tool.place
 pub var notice = Notice.quiet
 var aimed: Target? = none
-var history = undo.History<Wrapping>.new()
+var attempt = Attempt.replay(Present.calf.puzzle(), [])
+var history = undo.History<Attempt>.new()
 
 pub live puzzle = @present.puzzle()
+pub live wrapping = @attempt.wrapping
 pub live can_undo = @history.can_undo()
 pub live can_redo = @history.can_redo()
 pub live is_untouched = @wrapping == @puzzle.start()
 pub live stars = tally.stars_for(@wrapping, @puzzle.par())
+pub live is_perfect = @stars.size == tally.Star.all.size
 pub live is_wrapped = @look.tally.is_wrapped()
 pub live look = Look.of(@present, @wrapping)
 
@@ -39,6 +43,23 @@ pub live preview = match @notice {
   :hint(move) => if @has_aim { @aimed_preview } else { Preview.of(@wrapping, move) }
   :bare_face(face) => Preview { ..@aimed_preview, face }
   :refused(_, tears) => Preview { ..@aimed_preview, tears: tears + @aimed_preview.tears }
+}
+
+task resume { open(progress.last_opened()) }
+
+pub fn choose_present(chosen: Present) {
+  if chosen == @present { return }
+  open(chosen)
+  save()
+}
+
+fn open(chosen: Present) {
+  motion.reset()
+  @history.clear()
+  @notice = :quiet
+  @present = chosen
+  @attempt = Attempt.replay(chosen.puzzle(), progress.played_on(chosen))
+  choose_tool(if @wrapping.is_placed() { :fold } else { :place })
 }
 
 pub fn choose_tool(chosen: Tool) {
@@ -64,7 +85,7 @@ pub fn turn_sheet() {
 }
 
 pub fn make(move: Move) {
-  next = moves.after(@wrapping, move) catch refusal {
+  next = @attempt.after(move) catch refusal {
     @notice = :refused(words.for_refusal(refusal), Preview.of(@wrapping, move).tears)
     return
   }
@@ -73,35 +94,38 @@ pub fn make(move: Move) {
 }
 
 pub fn start_over() {
-  go_to(@puzzle.start())
+  go_to(Attempt.replay(@puzzle, []))
   @tool = :place
 }
 
 pub fn step_back() {
   before = @wrapping
-  if @history.undo(edit @wrapping) { show_change_from(before) }
+  if @history.undo(edit @attempt) { changed_from(before) }
 }
 
 pub fn step_forward() {
   before = @wrapping
-  if @history.redo(edit @wrapping) { show_change_from(before) }
+  if @history.redo(edit @attempt) { changed_from(before) }
 }
 
-fn go_to(next: Wrapping) {
+fn go_to(next: Attempt) {
   before = @wrapping
-  if next != before { @history.record(before) }
-  @wrapping = next
-  show_change_from(before)
+  if next.wrapping != before { @history.change(edit @attempt, it => it = next) }
+  changed_from(before)
 }
 
-fn show_change_from(before: Wrapping) {
+fn changed_from(before: Wrapping) {
+  save()
   motion.swing_from(before)
   if not @is_wrapped { motion.stop_spinning() }
   @notice = :quiet
   @aimed = none
 }
 
+fn save() { progress.save(@present, @attempt.played, @stars.size) }
+
 pub fn ask_for_hint() {
+  if @is_perfect { return }
   @aimed = none
   if @puzzle.hint(@wrapping) is some(move) { @notice = :hint(move) }
 }

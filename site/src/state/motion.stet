@@ -60,6 +60,15 @@ pub action spin() {
 
 pub fn stop_spinning() { spin.stop() }
 
+pub fn reset() {
+  swing_from.stop()
+  glide_to.stop()
+  spin.stop()
+  @swung_from = none
+  @progress = 1.0
+  @orbit = Orbit {}
+}
+
 pub fn follow(gesture: gestures.Motion) {
   glide_to.stop()
   spin.stop()

@@ -34,7 +34,7 @@ view Actions() {
     <button class="ghost" disabled={game.is_untouched} on.click={game.start_over()}>
       <Icon name={icons.refresh_ccw}/>"Start over"
     </button>
-    <button class="ghost" disabled={game.is_wrapped} on.click={game.ask_for_hint()}>
+    <button class="ghost" disabled={game.is_perfect} on.click={game.ask_for_hint()}>
       <Icon name={icons.lightbulb}/>"Hint"
     </button>
   </div>

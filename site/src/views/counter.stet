@@ -23,7 +23,12 @@ pub view Counter() {
 
 view Advice() {
   match game.notice {
-    :quiet if game.is_wrapped => <p>{words.praise(game.stars)}</p>
+    :quiet if game.is_wrapped => {
+      <p>{words.praise(game.stars)}</p>
+      if game.present.next() is some(next) {
+        <button class="primary" on.click={game.choose_present(next)}>"Next present"</button>
+      }
+    }
     :quiet => <p>{words.guidance(game.tool, game.puzzle, game.wrapping)}</p>
     :bare_face(_) => <p>"Wood still shows on the yellow face."</p>
     :hint(move) => {

@@ -1,0 +1,21 @@
+// A wrapping with the moves that led to it. Only moves are saved, and they're replayed through the
+// rules, so a saved game can't hold anything that a player couldn't have made.
+import ./moves { Move }
+import ./puzzle { Puzzle }
+import ./wrapping { Wrapping }
+
+pub type Attempt { pub readonly wrapping: Wrapping, pub readonly played: List<Move> }
+
+// Stops at the first move that's refused.
+pub fn Attempt.replay(puzzle: Puzzle, played: [Move]) -> Attempt {
+  var attempt = Attempt { wrapping: puzzle.start(), played: [] }
+  for move in played {
+    attempt = attempt.after(move) catch _ { break }
+  }
+
+  attempt
+}
+
+pub fn Attempt.after(self, move: Move) -> Attempt {
+  Attempt { wrapping: moves.after(@wrapping, move), played: @played + [move] }
+}
