@@ -184,3 +184,6 @@ canvas { position: absolute; inset: 0; width: 100%; height: 100%; border-radius:
   .gift-tag { animation: none }
   .confetti { display: none }
 }
+
+.help h2 { outline: none; font: 700 1.5rem var(--font-heading) }
+.help li + li { margin-top: 0.5rem }

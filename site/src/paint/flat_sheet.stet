@@ -1,4 +1,5 @@
 // Paints the sheet as a flat map of itself, on a cutting mat.
+import ../rules/sheet { Square }
 import ../rules/tools { Preview }
 import ../scene/aim { Plan }
 import ../scene/vector { Spot }
@@ -7,7 +8,7 @@ import ./look { Look }
 import ./marks
 import ./paper
 
-pub fn paint(pen: Pen, size: Spot, look: Look, preview: Preview) {
+pub fn paint(pen: Pen, size: Spot, look: Look, preview: Preview, cursor: Square?) {
   plan = Plan(look.wrapping.sheet, size)
   paint_grid(pen, size, plan)
   for square in look.wrapping.sheet.squares {
@@ -17,6 +18,7 @@ pub fn paint(pen: Pen, size: Spot, look: Look, preview: Preview) {
       if look.layers[square] == 0 { brush.wash(pen, "rgb(255 252 245 / 0.72)") }
       brush.border(pen, "rgb(60 30 40 / 0.35)", 0.016)
       marks.mark_square(pen, look, preview, square)
+      if cursor == square { marks.paint_cursor(pen) }
     })
   }
 }

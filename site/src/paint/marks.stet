@@ -61,6 +61,11 @@ fn paint_target(pen: Pen) {
   brush.ring(pen, "#1463d8", 0.32, 0.085)
 }
 
+pub fn paint_cursor(pen: Pen) {
+  brush.ring(pen, "white", 0.36, 0.12)
+  brush.ring(pen, ink, 0.36, 0.06)
+}
+
 fn paint_pin(pen: Pen) {
   dot(pen, ink, 0.5, 0.5, 0.19)
   dot(pen, "#f5b81e", 0.5, 0.5, 0.155)

@@ -72,11 +72,13 @@ pub fn aim_at(target: Target?) {
   if @aimed != target { @aimed = target }
 }
 
-pub fn use_tool_on(target: Target) {
+pub fn use_tool_on(target: Target) { use(@tool, target) }
+
+pub fn use(chosen: Tool, target: Target) {
   @aimed = none
-  match @tool.move_for(@wrapping, target) {
+  match chosen.move_for(@wrapping, target) {
     some(move) => make(move)
-    none => @notice = :refused(words.for_no_move(@tool, target, @wrapping), [])
+    none => @notice = :refused(words.for_no_move(chosen, target, @wrapping), [])
   }
 }
 

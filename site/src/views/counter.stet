@@ -30,7 +30,12 @@ view Advice() {
       }
     }
     :quiet => <p>{words.guidance(game.tool, game.puzzle, game.wrapping)}</p>
-    :bare_face(_) => <p>"Wood still shows on the yellow face."</p>
+    :bare_face(face) => {
+      <p>"Wood still shows on the yellow face."</p>
+      if game.tool == :place {
+        <button on.click={game.use_tool_on(:face(face))}>"Touch it there"</button>
+      }
+    }
     :hint(move) => {
       <p>{words.for_hint(move)}</p>
       <button class="primary" on.click={game.follow_hint()}>"Do it"</button>

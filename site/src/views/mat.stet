@@ -5,12 +5,15 @@ import ../paint/flat_sheet
 import ../rules/tools { Target, Tool }
 import ../scene/aim { Plan }
 import ../scene/vector { Spot }
+import ../rules/sheet { Square, Step }
 import ../state/game
+import ./keys
 
 data Press { pointer: Int, at: Spot }
 
 var size = Spot { x: 0.0, y: 0.0 }
 var press: Press? = none
+var cursor: Square? = none  // This shows only while the keyboard is in use.
 
 // A stroke that was begun with another tool, or on another sheet, is dropped.
 task drop_stale_press {
@@ -31,6 +34,7 @@ fn target_of(event: PointerEvent) -> Target? {
 // A second finger calls the stroke off.
 fn begin(event: PointerEvent) {
   if event.button != 0 or @press is not none { return abandon() }
+  @cursor = none
   @press = Press { pointer: event.id, at: Spot { x: event.x, y: event.y } }
   game.aim_at(target_of(event))
 }
@@ -46,18 +50,40 @@ fn abandon() {
   game.aim_at(none)
 }
 
+fn press_key(event: KeyEvent) {
+  if event.ctrl or event.meta or event.alt { return }
+  square = @cursor else game.wrapping.pin
+  match event.key {
+    "Escape" => abandon()
+    "Enter" | " " => game.use_tool_on(:square(square))
+    else => {
+      step = Step { from: square, side: keys.arrow(event.key) else return }
+      if event.shift { game.use(:cut, :joints([step.joint()])) } else { move_cursor(step) }
+    }
+  }
+
+  event.prevent_default()
+}
+
+fn move_cursor(step: Step) {
+  square = if game.wrapping.sheet.squares.has(step.to()) { step.to() } else { step.from }
+  @cursor = square
+  game.aim_at(:square(square))
+}
+
 pub view Mat() {
   task paint {
-    restart on @size, game.look, game.preview
+    restart on @size, @cursor, game.look, game.preview
 
     await next_draw()
     pen = brush.fresh_pen(document.element("canvas#mat"), @size) else return
-    flat_sheet.paint(pen, @size, game.look, game.preview)
+    flat_sheet.paint(pen, @size, game.look, game.preview, @cursor)
   }
 
   <canvas
     id="mat"
-    role="img"
+    role="application"
+    tabindex="0"
     aria-label="The sheet, laid flat"
     class.aimed={game.has_aim}
     class.cutting={game.tool == :cut}
@@ -66,6 +92,8 @@ pub view Mat() {
     on.pointermove={game.aim_at(target_of(event))}
     on.pointerup={finish(event)}
     on.pointercancel={abandon()}
+    on.keydown={press_key(event)}
+    on.blur={@cursor = none}
     on.pointerleave={game.aim_at(none)}
   ></canvas>
 }

@@ -42,6 +42,11 @@ fn lift_pointer(event: PointerEvent) {
   if @pointers.lift(event) and target_of(event) is some(target) { game.use_tool_on(target) }
 }
 
+fn press_key(event: KeyEvent) {
+  motion.follow(gestures.key(event, @size.x / 2.0, @size.y / 2.0) else return)
+  event.prevent_default()
+}
+
 pub view Stage() {
   task paint {
     restart on @shown, game.look, game.preview
@@ -53,7 +58,8 @@ pub view Stage() {
 
   <canvas
     id="stage"
-    role="img"
+    role="application"
+    tabindex="0"
     aria-label="The giraffe and its paper"
     class.aimed={game.has_aim}
     on.mount={watch_size(element)}
@@ -61,6 +67,7 @@ pub view Stage() {
     on.pointermove={move_pointer(event)}
     on.pointerup={lift_pointer(event)}
     on.pointercancel={@pointers.cancel(event)}
+    on.keydown={press_key(event)}
     on.pointerleave={game.aim_at(none)}
     on.wheel.prevent={motion.follow(gestures.wheel(event, always_zooms: true))}
   ></canvas>
