@@ -187,3 +187,34 @@ canvas { position: absolute; inset: 0; width: 100%; height: 100%; border-radius:
 
 .help h2 { outline: none; font: 700 1.5rem var(--font-heading) }
 .help li + li { margin-top: 0.5rem }
+
+/* On a narrower window, the shelf's names are left to screen readers. */
+@media (max-width: 74rem) {
+  .shelf [role="tab"] { position: relative; grid-template-columns: auto; justify-items: center; padding-block: 0.2rem }
+  .shelf svg { grid-row: auto; height: 28px }
+  .shelf .name { position: absolute; width: 1px; overflow: hidden; clip-path: inset(50%) }
+}
+
+/* On a phone, the bench goes below the counter. */
+@media (max-width: 54rem) {
+  .shop { height: auto; gap: 0.5rem; padding: 0.4rem 0.6rem 1rem }
+  .shop > header { flex-wrap: wrap; justify-content: space-between; row-gap: 0.1rem }
+  .shop h1 { font-size: 1.35rem }
+  .shelf { order: 1; width: 100% }
+  .shelf [role="tab"] { flex: 1; padding-inline: 0 }
+  .floor { grid-template: auto auto / minmax(0, 1fr); gap: 0.6rem }
+
+  .counter { grid-template-rows: auto min(85vw, 60svh) auto auto }
+  .counts { position: static; order: -1; display: flex; justify-content: space-between; gap: 0.3rem; padding: 2rem 0.75rem 0 }
+  .counts dt { font-size: 0.7rem }
+  .counts dd, .counts > :first-child dd { font-size: 1.3rem }
+  .corner { position: static; justify-self: center; margin-bottom: 0.4rem }
+  .advice { min-height: 4.9rem; margin: 0 0.4rem 0.4rem; padding: 0.3rem 0.7rem; font-size: 0.875rem }
+
+  .gift-tag { position: static; order: 1; margin: 0 0.4rem 0.4rem; padding: 0.6rem; border-radius: 12px; animation: none }
+  .gift-tag::before { display: none }
+  .gift-tag ul { width: fit-content; margin-inline: auto }
+
+  .bench hgroup { order: 1 }
+  .mat { flex: none; grid-template-rows: min(92vw, 75svh) 3.5rem }
+}

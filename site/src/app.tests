@@ -161,3 +161,12 @@ test "finding bare wood turns to a hidden face" {
   player.settle()
   expect says(tab, "Wood still shows") and not is_red(stage_color(tab, stripe))
 }
+
+test "the page fits a phone, and is drawn right on its dense screen" {
+  tab = open_shop()
+  tab.resize(340, 1100, pixel_ratio: 3.0)
+  player.settle()
+  _ = place_on_ring(tab)
+  expect counts(tab) == on_its_flank and is_red(mat_color(tab, 4.2, 6.2))
+  expect not tab.overflows_horizontally(css("html"))
+}

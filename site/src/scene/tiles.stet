@@ -37,11 +37,11 @@ pub fn Tile.new(camera: Camera, subject: Subject, frame: Frame) -> Tile {
 // The tiles from farthest to nearest. For squares of one grid, sorting by their centers is exact.
 pub fn tiles_of(
   camera: Camera,
-  toy: Toy,
+  wood: [Face],
   paper: Map<Square, Frame>,
   ghosts: [Pose] = [],
 ) -> List<Tile> {
-  var tiles = toy.outside.map(face => Tile(camera, :wood(face), Frame.of(Pose.on(face))))
+  var tiles = wood.map(face => Tile(camera, :wood(face), Frame.of(Pose.on(face))))
   tiles.retain(tile => tile.shows_front)
   for square, frame in paper { tiles.push(Tile(camera, :paper(square), frame)) }
   for pose in ghosts { tiles.push(Tile(camera, :ghost, Frame.of(pose))) }

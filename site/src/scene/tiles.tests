@@ -9,7 +9,7 @@ fn subjects_at(wrapping: Wrapping, yaw: F64, x: F64, y: F64) -> List<Subject> {
     Focus { center: Vector {}, radius: 2.0 },
     Spot { x: 400.0, y: 400.0 },
   )
-  tiles = tiles_of(lens, wrapping.toy, frame.frames_between(wrapping, wrapping, 1.0))
+  tiles = tiles_of(lens, wrapping.toy.outside, frame.frames_between(wrapping, wrapping, 1.0))
   hits_at(tiles, Spot { x, y }).map(hit => hit.subject)
 }
 

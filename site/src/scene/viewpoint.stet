@@ -26,5 +26,5 @@ fn is_in_plain_sight(toy: Toy, face: Face, orbit: Orbit) -> Bool {
   lens = lens_for(orbit)
   if Vector.along(face.normal).dot(lens.toward_eye) < 0.3 { return false }
   middle = lens.spot_of(Vector.at(face.center()).scaled(0.5))
-  hits_at(tiles_of(lens, toy, Map()), middle).first()?.subject == :wood(face)
+  hits_at(tiles_of(lens, toy.outside, Map()), middle).first()?.subject == :wood(face)
 }

@@ -19,14 +19,19 @@ live before = motion.swung_from else game.wrapping
 live focus = Focus.on(@before).blend(Focus.on(game.wrapping), motion.progress)
 live lens = Camera(motion.orbit, @focus, @size)
 live frames = frames_between(@before, game.wrapping, motion.progress)
-live shown = tiles_of(@lens, game.wrapping.toy, @frames, ghosts: game.preview.landings)
+
+// Covered wood is left out once the paper has landed, or it would glint through the seams.
+live wood = if motion.swung_from is none { game.look.tally.bare } else { game.wrapping.toy.outside }
+live shown = tiles_of(@lens, @wood, @frames, ghosts: game.preview.landings)
 
 fn watch_size(canvas: HTMLCanvasElement) {
   ResizeObserver(_ => @size = brush.size_of(canvas)).observe(canvas)
 }
 
 fn target_of(event: PointerEvent) -> Target? {
-  aim.target_among(hits_at(@shown, Spot { x: event.x, y: event.y }), game.wrapping.sheet, game.tool)
+  everything = tiles_of(@lens, game.wrapping.toy.outside, @frames)
+  hits = hits_at(everything, Spot { x: event.x, y: event.y })
+  aim.target_among(hits, game.wrapping.sheet, game.tool)
 }
 
 fn move_pointer(event: PointerEvent) {
