@@ -170,3 +170,18 @@ test "the page fits a phone, and is drawn right on its dense screen" {
   expect counts(tab) == on_its_flank and is_red(mat_color(tab, 4.2, 6.2))
   expect not tab.overflows_horizontally(css("html"))
 }
+
+test "the advice leads from each tool to the next" {
+  tab = open_shop()
+  expect not tab.is_visible("Next: cut")
+  _ = place_on_ring(tab)
+  tab.click("Next: cut")
+  expect says(tab, "dashed line")
+  tab.click("Next: fold")
+  expect tab.attribute("Fold", "aria-pressed") == "true"
+}
+
+test "no clicking about breaks the page" {
+  set_time_limit(3m)
+  open_shop().run_random_steps(60)
+}

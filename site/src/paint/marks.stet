@@ -11,7 +11,12 @@ const ink = "#12302c"
 const highlight = "#ffd21f"
 
 pub fn mark_face(pen: Pen, look: Look, preview: Preview, face: Face) {
-  if preview.face == face { light_up(pen) }
+  // The wood is yellow already, so it takes a stronger light than the paper does.
+  if preview.face == face {
+    brush.wash(pen, "rgb(255 240 60 / 0.8)")
+    brush.border(pen, ink, 0.05)
+  }
+
   if look.penciled_touch?.face == face { paint_target(pen) }
 }
 
@@ -36,6 +41,7 @@ fn mark_edge(pen: Pen, look: Look, preview: Preview, step: Step) {
   if not sheet.squares.has(step.to()) { band(pen, "rgb(60 30 40 / 0.4)", 0.02) }
   if preview.snips.has(joint) { band(pen, highlight, 0.14) }
   if sheet.cuts.has(joint) {
+    band(pen, "white", 0.09)
     band(pen, ink, 0.06)
   } else if preview.tears.has(joint) {
     paint_tear(pen)

@@ -15,7 +15,7 @@ pub table print_for(present: Present) -> Print {
   :sleepy  => Print { broad: "#3d4fb5", narrow: "#f078a0" }
   :curious => Print { broad: "#8a3fb0", narrow: "#35b0c8" }
   :tall    => Print { broad: "#1287c8", narrow: "#e5383b" }
-  :grand   => Print { broad: "#d42a86", narrow: "#26346e" }
+  :grand   => Print { broad: "#d42a86", narrow: "#1fa7c4" }
 }
 
 // The stripes run diagonally across the whole sheet, and repeat every two squares.

@@ -47,9 +47,9 @@ fn Plan.in_squares(self, pixel: Spot) -> Spot {
   Spot { x: (pixel.x - @corner.x) / @scale, y: (pixel.y - @corner.y) / @scale }
 }
 
-// Placing looks through the paper at the wood. The other tools take whatever is nearest.
+// Placing looks through the paper at any wood behind it. The other tools take whatever is nearest.
 pub fn target_among(hits: [Hit], sheet: Sheet, tool: Tool) -> Target? {
-  hit = try hits.first_where(hit => tool != :place or hit.subject is :wood(_))
+  hit = hits.first_where(hit => tool == :place and hit.subject is :wood(_)) else try hits.first()
   match hit.subject {
     :paper(square) if tool == :cut => nearest_joint(sheet, Spot {
       x: F64(square.column) + hit.within.x,

@@ -26,6 +26,7 @@ test "each tool finds its own target on the toy" {
   (within, flank) = (Spot { x: 0.5, y: 0.9 }, face(0, 0, :south))
   hits = [Hit { subject: :paper(square(1, 0)), within }, Hit { subject: :wood(flank), within }]
   expect target_among(hits, block, :place) == :face(flank)
+  expect target_among(hits[..1], block, :place) == :square(square(1, 0))
   expect target_among(hits, block, :cut) == :joints([below(1, 0)])
   expect target_among(hits, block, :fold) == :square(square(1, 0))
 }

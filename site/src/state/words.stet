@@ -37,11 +37,13 @@ pub fn for_no_move(tool: Tool, target: Target, wrapping: Wrapping) -> Str {
 
 pub fn guidance(tool: Tool, puzzle: Puzzle, wrapping: Wrapping) -> Str {
   match tool {
-    :place if wrapping.is_placed() => "Bright squares lie on the wood. Pick another square or face, turn the sheet, or go on to Cut and Fold."
-    :place if puzzle.marks.has(:touch) => "One sheet left, and it's a giraffe. Pick the face with the blue ring, and the sheet's brass pin will touch there first."
+    :place if wrapping.is_placed() =>
+      "Bright squares lie on the wood. To move the sheet, pick another square or face, or turn it."
+    :place if puzzle.marks.has(:touch) => "The shop has one sheet left. Pick the blue ring on the giraffe, and the square with the brass pin will touch there first."
     :place =>
       "Pick a square of the sheet for the brass pin, and then the face that it should touch first."
-    :cut if puzzle.marks.has(:slits) => "Drag along each dashed line on the green mat to slit it, and then go on to Fold. Pick a slit to tape it up."
+    :cut if puzzle.marks.has(:slits) =>
+      "Drag along each dashed line on the green mat to slit it. Pick a slit to tape it up."
     :cut => "Drag along a grid line on the green mat. A straight slit counts as one, however long. Pick a slit to tape it up."
     :fold => "Pick a pale flap to fold it down, or a folded one to open it. Drag the giraffe to see its other side."
   }

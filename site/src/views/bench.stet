@@ -65,5 +65,5 @@ view Legend() {
 
   <span><i style.background-color={color}></i>"On the wood"</span>
   <span><i class="loose" style.background-color={color}></i>"Loose"</span>
-  <span><Icon name={icons.layers_2}/>"Doubled"</span>
+  <span><Icon name={icons.squares_unite}/>"Doubled"</span>
 }

@@ -29,7 +29,10 @@ view Advice() {
         <button class="primary" on.click={game.choose_present(next)}>"Next present"</button>
       }
     }
-    :quiet => <p>{words.guidance(game.tool, game.puzzle, game.wrapping)}</p>
+    :quiet => {
+      <p>{words.guidance(game.tool, game.puzzle, game.wrapping)}</p>
+      if game.wrapping.is_placed() { <NextTool/> }
+    }
     :bare_face(face) => {
       <p>"Wood still shows on the yellow face."</p>
       if game.tool == :place {
@@ -44,5 +47,13 @@ view Advice() {
       <Icon name={icons.triangle_alert}/>
       <p>{reason}</p>
     }
+  }
+}
+
+view NextTool() {
+  match game.tool {
+    :place => <button class="primary" on.click={game.choose_tool(:cut)}>"Next: cut"</button>
+    :cut => <button class="primary" on.click={game.choose_tool(:fold)}>"Next: fold"</button>
+    :fold => {}
   }
 }
