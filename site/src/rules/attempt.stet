@@ -10,12 +10,16 @@ pub type Attempt { pub readonly wrapping: Wrapping, pub readonly played: List<Mo
 pub fn Attempt.replay(puzzle: Puzzle, played: [Move]) -> Attempt {
   var attempt = Attempt { wrapping: puzzle.start(), played: [] }
   for move in played {
-    attempt = attempt.after(move) catch _ { break }
+    attempt.play(move) catch _ { break }
   }
 
   attempt
 }
 
-pub fn Attempt.after(self, move: Move) -> Attempt {
-  Attempt { wrapping: moves.after(@wrapping, move), played: @played + [move] }
+pub fn Attempt.play(edit self, move: Move) {
+  // A move that's refused changes nothing.
+  claim if fails { identical(self, old self) }
+
+  @wrapping = moves.after(@wrapping, move)
+  @played.push(move)
 }

@@ -87,7 +87,8 @@ pub fn turn_sheet() {
 }
 
 pub fn make(move: Move) {
-  next = @attempt.after(move) catch refusal {
+  var next = copy @attempt
+  next.play(move) catch refusal {
     @notice = :refused(words.for_refusal(refusal), Preview.of(@wrapping, move).tears)
     return
   }
