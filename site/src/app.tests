@@ -61,6 +61,7 @@ test "a fold that would tear is refused and marked, until the slit is cut" {
   // The flap for the chest is still attached to the paper on the muzzle.
   pick_square(tab, 7, 6)
   expect says(tab, "would tear") and counts(tab) == on_its_flank
+  tab.click("Cut")
   expect is_orange(mat_color(tab, 6.96, 3.375))
 
   cut_penciled_slits(tab)
@@ -179,6 +180,9 @@ test "the advice leads from each tool to the next" {
   expect says(tab, "dashed line")
   tab.click("Next: fold")
   expect tab.attribute("Fold", "aria-pressed") == "true"
+  tab.click("Find bare wood")
+  tab.click("Cut")
+  expect says(tab, "dashed line")
 }
 
 test "no clicking about breaks the page" {

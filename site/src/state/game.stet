@@ -65,7 +65,7 @@ fn open(chosen: Present) {
 pub fn choose_tool(chosen: Tool) {
   @tool = chosen
   @aimed = none
-  if @notice is :refused(_, []) { @notice = :quiet }
+  if @notice is not :refused(_, [_, ..]) { @notice = :quiet }
 }
 
 pub fn aim_at(target: Target?) {
