@@ -1,6 +1,6 @@
 // What the painters need to know about the game, worked out once for each move.
-import ../rules/presents { Present }
 import ../rules/folding { Touch }
+import ../rules/presents { Present }
 import ../rules/sheet { Joint, Square }
 import ../rules/tally { Tally, layers_on }
 import ../rules/wrapping { Wrapping }

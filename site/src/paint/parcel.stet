@@ -1,6 +1,7 @@
 // Paints the toy and its paper in three dimensions.
 import browser
 import ../rules/sheet { Square }
+import ../rules/tools { Preview }
 import ../rules/toy { Toy }
 import ../scene/camera { Camera }
 import ../scene/tiles { Tile }
@@ -8,7 +9,6 @@ import ../scene/vector { Vector }
 import ./brush { Pen }
 import ./look { Look }
 import ./marks
-import ../rules/tools { Preview }
 import ./paper
 import ./trimmings { Trimming }
 import ./wood { Anatomy }

@@ -1,6 +1,6 @@
-import ./refusal { Refusal }
 import ./folding { Touch }
 import ./moves { Move }
+import ./refusal { Refusal }
 import ./sheet { Joint, Sheet, Side, Square, Step }
 import ./space { Direction, Point }
 import ./toy { Face, Toy }

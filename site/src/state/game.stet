@@ -1,17 +1,17 @@
 // The present that's being wrapped, and the tool in the player's hand.
 import extra/undo
-import ../rules/tally
-import ../rules/toy { Face }
-import ../rules/wrapping { Wrapping }
-import ../scene/viewpoint
 import ../paint/look { Look }
+import ../rules/attempt { Attempt }
 import ../rules/moves { Move }
 import ../rules/presents { Present }
 import ../rules/sheet { Joint }
+import ../rules/tally
 import ../rules/tools { Preview, Target, Tool }
-import ../rules/attempt { Attempt }
-import ./progress
+import ../rules/toy { Face }
+import ../rules/wrapping { Wrapping }
+import ../scene/viewpoint
 import ./motion
+import ./progress
 import ./words
 
 pub type Notice = quiet | refused(reason: Text, tears: List<Joint>) | hint(Move) | bare_face(Face)

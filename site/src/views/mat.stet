@@ -2,10 +2,10 @@
 import browser
 import ../paint/brush
 import ../paint/flat_sheet
+import ../rules/sheet { Square, Step }
 import ../rules/tools { Target, Tool }
 import ../scene/aim { Plan }
 import ../scene/vector { Spot }
-import ../rules/sheet { Square, Step }
 import ../state/game
 import ./keys
 
