@@ -54,7 +54,7 @@ pub fn for_square(wrapping: Wrapping, square: Square) -> Move? {
 pub fn for_face(wrapping: Wrapping, face: Face) -> Move? {
   hinges =
     open_hinges(wrapping).filter(hinge => folding.landing(wrapping, hinge)?.center == face.center())
-  folds = hinges.map(hinge => Move.fold(hinge))
+  folds = hinges.filter(hinge => swings(wrapping, hinge, hinge.to())).map(hinge => Move.fold(hinge))
   folds.min_by(fold => not is_allowed(wrapping, fold))
 }
 
@@ -70,25 +70,32 @@ fn open_hinges(wrapping: Wrapping) -> List<Step> {
   steps.filter(step => not wrapping.is_on_wood(step.to()))
 }
 
+// Whether a crease at this hinge would move the square, and leave the pin alone.
+fn swings(wrapping: Wrapping, hinge: Step, square: Square) -> Bool {
+  flap = folding.flap_beyond(wrapping.sheet, hinge)
+  flap.has(square) and not flap.has(wrapping.pin)
+}
+
 fn nearest_hinge(wrapping: Wrapping, square: Square) -> Step? {
   hinges = open_hinges(wrapping)
   for loose in wrapping.sheet.region(square, other => not wrapping.is_on_wood(other)) {
     for hinge in hinges.filter(hinge => hinge.to() == loose) {
-      flap = folding.flap_beyond(wrapping.sheet, hinge)
-      if flap.has(square) and not flap.has(wrapping.pin) { return hinge }
+      if swings(wrapping, hinge, square) { return hinge }
     }
   }
 
   none
 }
 
-// The last bend on the way from the pin to a square that has room to be straightened.
+// The last bend on the way from the pin to a square that has room to be straightened. A way that
+// goes around a slit can enter a flap and leave it again, and those bends aren't this square's.
 fn last_crease_before(wrapping: Wrapping, square: Square) -> Step? {
   var at = square
   for step in reverse wrapping.sheet.walk(wrapping.pin, _ => true) {
     if step.to() != at { continue }
     straight = wrapping.poses[step.from].beyond(step.side, :flat)
-    if wrapping.poses[at] != straight and not wrapping.toy.buries(straight.center) { return step }
+    can_open = wrapping.poses[at] != straight and not wrapping.toy.buries(straight.center)
+    if can_open and swings(wrapping, step, square) { return step }
     at = step.from
   }
 

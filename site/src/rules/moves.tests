@@ -1,4 +1,5 @@
 import ./helpers { below, face, fold, lay_out, play, refusal_of, right_of, square }
+import ./presents { Present }
 import ./refusal { Refusal }
 
 fn napkin_on_a_cube() -> Wrapping {
@@ -58,4 +59,21 @@ test "pressing a square folds it, and pressing it again opens it" {
 test "pressing a bare face finds the fold that covers it" {
   expect for_face(napkin_on_a_cube(), face(0, 0, :down)) == fold(1, 1, :bottom)
   expect for_face(napkin_on_a_cube(), face(0, 0, :north)) is none
+}
+
+test "a square that was never folded has no crease to open, though one lies on the way to it" {
+  puzzle = Present.sleepy.puzzle()
+  slit = play(puzzle.start(), [:place(puzzle.touch), :cut([below(4, 3)])])
+  folded = after(slit, for_square(slit, square(7, 5)) else panic("it should fold"))
+  expect folded.is_on_wood(square(4, 4)) and for_square(folded, square(4, 4)) is none
+  expect after(folded, for_square(folded, square(5, 4)) else panic("it should open")) == slit
+}
+
+test "pressing a face never asks for a fold that would move the pin" {
+  puzzle = Present.grand.puzzle()
+  flat = after(puzzle.start(), :place(puzzle.touch))
+  expect after(flat, fold(8, 8, :top)) fails Refusal.nothing_to_fold
+  for move in flat.toy.outside.filter_map(bare => for_face(flat, bare)) {
+    expect refusal_of(() => after(flat, move)) != :nothing_to_fold
+  }
 }
