@@ -1,5 +1,8 @@
+import random
+import ./model { Model }
 import ./moves { Move }
 import ./pose { Pose }
+import ./sheet { Side, Step }
 import ./space { Direction }
 import ./tally { Tally }
 import ./wrapping { Wrapping }
@@ -16,7 +19,15 @@ test "every present can be wrapped for three stars" {
 }
 
 // What a player might do, with numbers that are taken modulo the size of the list they choose from.
-type Whim = hint | press(u8) | snip(u8) | place(u8, u8, u8) | place_well(u8)
+type Whim =
+  | hint
+  | press(u8)
+  | press_face(u8)
+  | fold(u8, Side)
+  | unfold(u8, Side)
+  | snip(u8)
+  | place(u8, u8, u8)
+  | place_well(u8)
 
 fn choose<T: Copy>(items: [T], number: u8) -> T { items[number % items.size] }
 
@@ -25,6 +36,9 @@ fn move_for(whim: Whim, puzzle: Puzzle, wrapping: Wrapping) -> Move? {
   match whim {
     :hint => puzzle.hint(wrapping)
     :press(number) => moves.for_square(wrapping, choose(squares, number))
+    :press_face(number) => moves.for_face(wrapping, choose(puzzle.toy.outside, number))
+    :fold(number, side) => :fold(Step { from: choose(squares, number), side })
+    :unfold(number, side) => :unfold(Step { from: choose(squares, number), side })
     :snip(number) => {
       joint = choose(wrapping.sheet.joints(), number)
       if wrapping.sheet.cuts.has(joint) { :tape(joint) } else { :cut([joint]) }
@@ -46,11 +60,39 @@ fn move_for(whim: Whim, puzzle: Puzzle, wrapping: Wrapping) -> Move? {
 
 test "any play keeps the rules, and hints finish it" (present: Present, whims: List<Whim>) {
   set_time_limit(5m)
-  puzzle = present.puzzle()
+  check_play(present.puzzle(), whims)
+}
+
+// Generated whims move the sheet so often that they seldom pile up folds.
+test "so does a long game of folds and snips" (present: Present, seed: u32) {
+  set_time_limit(5m)
+  var dice = random.new(seed), whims: List<Whim> = [:hint]
+  for _ in 0..30 {
+    (a, b, c) = (u8(dice.below(256)), u8(dice.below(256)), u8(dice.below(4)))
+    whims.push(match dice.below(20) {
+      0 => :place(a, b, c)
+      1..=4 => :snip(a)
+      5 | 6 => :press_face(a)
+      else => :press(a)
+    })
+  }
+
+  check_play(present.puzzle(), whims)
+}
+
+// Each move has to be refused if the model refuses it, and otherwise to do as the model does.
+fn check_play(puzzle: Puzzle, whims: [Whim]) {
   var wrapping = puzzle.start()
   for whim in whims {
     move = move_for(whim, puzzle, wrapping) else continue
-    next = moves.after(wrapping, move) catch _ { continue }
+    allowed = Model.of(wrapping).after(move)
+    next = moves.after(wrapping, move) catch refusal {
+      expect allowed.is_empty() and whim != :hint
+      if whim is :press(_) | :press_face(_) { expect refusal is :would_tear(_) | :wood_in_the_way }
+      continue
+    }
+
+    expect allowed.has(Model.of(next)) and next.sheet.slit_count() == Model.of(next).slits()
     if move is not :place(_) { expect next.poses[next.pin] == wrapping.poses[wrapping.pin] }
     if move is :fold(hinge) { expect next.is_on_wood(hinge.to()) }
     wrapping = next
