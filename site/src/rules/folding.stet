@@ -18,8 +18,8 @@ pub fn Touch.pose(self) -> Pose { Pose.on(@face).turned(@quarters) }
 pub fn held_clear(toy: Toy, sheet: Sheet, pin: Square) -> Wrapping {
   nose = toy.cubes.map(cube => cube.x).max() else 0
   crown = toy.cubes.map(cube => cube.y).max() else 0
-  center = Point { x: nose - sheet.columns() + 1, y: crown + sheet.rows() - 1, z: -5 }
-  pose = Pose { center, across: :east, down: :down, out: :south }
+  cube = Point { x: (nose - sheet.columns() + 1) / 2, y: (crown + sheet.rows() - 1) / 2, z: -3 }
+  pose = Pose.on(Face { cube, normal: :south })
   top_left = Square { column: 0, row: 0 }
   poses = Map.of(sheet.squares.keys(), square => (square, pose.extended(top_left, square)))
   Wrapping(toy, sheet, poses, pin)

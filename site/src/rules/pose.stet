@@ -1,11 +1,25 @@
 // Where one square of paper is in space, and where that leaves the squares beside it.
 import ./sheet { Side, Square }
 import ./space { Direction, Point }
-import ./toy { Face }
+import ./toy { Face, Toy, is_centered_at }
 
 // `across` points to the square's right side, `down` to its bottom, and `out` away from its print.
 // The center is in half cubes, as a face's is.
-pub data Pose { center: Point, across: Direction, down: Direction, out: Direction }
+pub type Pose {
+  pub readonly center: Point,
+  pub readonly across: Direction,
+  pub readonly down: Direction,
+  pub readonly out: Direction,
+}
+  // Its sides are at right angles, and its print is never mirrored.
+  claim @across.x * @down.x + @across.y * @down.y + @across.z * @down.z == 0
+  claim @out.x == @down.y * @across.z - @down.z * @across.y
+    and @out.y == @down.z * @across.x - @down.x * @across.z
+    and @out.z == @down.x * @across.y - @down.y * @across.x
+  // It's on the grid of the cubes, so it can't stand on edge in the middle of a face.
+  claim (@center.x - @out.x) % 2 == 0
+    and (@center.y - @out.y) % 2 == 0
+    and (@center.z - @out.z) % 2 == 0
 
 // What the paper does at a joint, as seen from its printed side. It goes over a toy's edge in a
 // mountain fold, and into a corner in a valley fold.
@@ -13,6 +27,8 @@ pub type Bend = flat | valley | mountain
 
 // A square on this face, print outward and upright.
 pub fn Pose.on(face: Face) -> Pose {
+  claim lies_on(result, face) and result.out == face.normal
+
   (across, down): (Direction, Direction) = match face.normal {
     :south => (:east, :down)
     :north => (:west, :down)
@@ -27,6 +43,8 @@ pub fn Pose.on(face: Face) -> Pose {
 
 // Turns the square clockwise where it lies.
 pub fn Pose.turned(self, quarters: Int) -> Pose {
+  claim result.center == @center and result.out == @out
+
   var pose = self
   for _ in 0..quarters.floor_mod(4) {
     pose = Pose { ..pose, across: pose.down, down: pose.across.opposite() }
@@ -95,6 +113,37 @@ pub spec fn meet_side_by_side(left: Pose, right: Pose) -> Bool {
 
 pub spec fn meet_end_to_end(upper: Pose, lower: Pose) -> Bool {
   corner(upper, -1, 1) == corner(lower, -1, -1) and corner(upper, 1, 1) == corner(lower, 1, -1)
+}
+
+// A square lies on a face if its four corners are the face's four corners.
+pub spec fn lies_on(pose: Pose, face: Face) -> Bool {
+  opaque
+
+  // So the code need only compare their centers.
+  claim result == is_centered_at(face, pose.center)
+
+  (a, b, c, d) =
+    (corner(pose, -1, -1), corner(pose, 1, -1), corner(pose, 1, 1), corner(pose, -1, 1))
+  are_apart = a != b and a != c and a != d and b != c and b != d and c != d
+  are_apart
+    and is_corner_of(face, a)
+    and is_corner_of(face, b)
+    and is_corner_of(face, c)
+    and is_corner_of(face, d)
+}
+
+// A face has those corners of its cube that are on its side.
+spec fn is_corner_of(face: Face, point: (Int, Int, Int)) -> Bool {
+  (x, y, z) = (point.0 - 2 * face.cube.x, point.1 - 2 * face.cube.y, point.2 - 2 * face.cube.z)
+  x.abs() == 1
+    and y.abs() == 1
+    and z.abs() == 1
+    and x * face.normal.x + y * face.normal.y + z * face.normal.z == 1
+}
+
+pub proof fn a_square_lies_on_at_most_one_face(toy: Toy, pose: Pose, a: Face, b: Face) {
+  require toy.outside.has(a) and toy.outside.has(b)
+  claim if lies_on(pose, a) and lies_on(pose, b) { a == b }
 }
 
 spec fn corner(pose: Pose, across: Int, down: Int) -> (Int, Int, Int) {

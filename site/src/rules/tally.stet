@@ -1,5 +1,6 @@
 // How well the paper covers the toy.
-import ./toy { Face, is_centered_at }
+import ./pose { lies_on }
+import ./toy { Face }
 import ./wrapping { Wrapping }
 
 pub data Tally {
@@ -26,7 +27,7 @@ pub fn Tally.of(wrapping: Wrapping) -> Tally {
 pub fn Tally.is_wrapped(self) -> Bool { @bare.is_empty() }
 
 spec fn is_covered(wrapping: Wrapping, face: Face) -> Bool {
-  any _, pose in wrapping.poses { is_centered_at(face, pose.center) }
+  any _, pose in wrapping.poses { lies_on(pose, face) }
 }
 
 pub fn layers_on(wrapping: Wrapping, face: Face) -> Int {

@@ -37,6 +37,9 @@ pub type Toy {
   claim every face: Face {
     if @cubes.has(face.cube) and not is_glued(@cubes, face) { @outside.has(face) }
   }
+  claim every face: Face {
+    @glued.has(face) == (@cubes.has(face.cube) and is_glued(@cubes, face))
+  }
 
 pub fn Toy.new(cubes: [Point]) -> Toy {
   faces = faces_of(cubes)
@@ -75,11 +78,27 @@ pub fn Toy.from_slices(slices: [Str]) -> Toy {
 
 // The outside face that a square of paper with this center lies on.
 pub fn Toy.face_at(self, center: Point) -> Face? {
+  claim match result {
+    some(face) => @outside.has(face) and is_centered_at(face, center)
+    none => every face in @outside { not is_centered_at(face, center) }
+  }
+
   @outside.first_where(face => face.center() == center)
 }
 
 // Whether a square of paper with this center would be inside the wood.
-pub fn Toy.buries(self, center: Point) -> Bool { @glued.any(face => face.center() == center) }
+pub fn Toy.buries(self, center: Point) -> Bool {
+  claim result == is_buried(self, center)
+
+  @glued.any(face => face.center() == center)
+}
+
+// A place is inside the wood if it's where two cubes are glued together.
+pub spec fn is_buried(toy: Toy, center: Point) -> Bool {
+  any face: Face {
+    toy.cubes.has(face.cube) and is_glued(toy.cubes, face) and is_centered_at(face, center)
+  }
+}
 
 // Wherever a square of paper is, it lies on at most one face.
 pub proof fn one_face_at_a_place(toy: Toy, center: Point, a: Face, b: Face) {

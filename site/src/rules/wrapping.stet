@@ -1,9 +1,9 @@
 // A sheet arranged about a toy. Other files work out where the paper should go, but only this one
 // can put it there, so the claims below hold for whatever the page shows.
-import ./pose { Pose, meet_end_to_end, meet_side_by_side }
+import ./pose { Pose, lies_on, meet_end_to_end, meet_side_by_side }
 import ./refusal { Refusal }
 import ./sheet { Joint, Sheet, Square }
-import ./toy { Face, Toy }
+import ./toy { Face, Toy, is_buried }
 
 pub type Poses = Map<Square, Pose>
 
@@ -30,7 +30,7 @@ pub type Wrapping {
 }
   // Each square of the sheet is in exactly one place, which isn't inside the wood.
   claim every square: Square { @poses.has(square) == @sheet.squares.has(square) }
-  claim every _, pose in @poses { not @toy.buries(pose.center) }
+  claim every _, pose in @poses { not is_buried(@toy, pose.center) }
   // Squares stay joined unless a slit was cut.
   claim is_untorn(@poses, @sheet.cuts)
   claim @poses.has(@pin)
@@ -39,7 +39,7 @@ pub fn Wrapping.new(toy: Toy, sheet: Sheet, take poses: Poses, pin: Square) -> W
   // An arrangement is refused only if it breaks one of the rules.
   claim succeeds
     == ((every square: Square { poses.has(square) == sheet.squares.has(square) })
-      and (every _, pose in poses { not toy.buries(pose.center) })
+      and (every _, pose in poses { not is_buried(toy, pose.center) })
       and is_untorn(poses, sheet.cuts)
       and poses.has(pin))
   claim if succeeds {
@@ -87,6 +87,11 @@ fn torn_joints(poses: Poses, cuts: [Joint]) -> List<Joint> {
 
 // The face that a square lies on, or none if it's in the air.
 pub fn Wrapping.face_under(self, square: Square) -> Face? {
+  claim every face: Face {
+    (result == face)
+      == (@toy.outside.has(face) and @poses.get(square) is some(pose) and lies_on(pose, face))
+  }
+
   @toy.face_at((try @poses.get(square)).center)
 }
 
