@@ -62,8 +62,8 @@ pub fn landing(wrapping: Wrapping, hinge: Step) -> Pose? {
 // The squares that move when the sheet is creased at a hinge. A crease is straight, and runs as far
 // as it has to for the flap to swing.
 pub fn flap_beyond(sheet: Sheet, hinge: Step) -> Set<Square> {
-  held = Set.of(sheet.region(hinge.from, square => not is_past(hinge, square)))
-  Set.of(sheet.region(hinge.to(), square => not held.has(square)))
+  held = sheet.region(hinge.from, square => not is_past(hinge, square))
+  sheet.region(hinge.to(), square => not held.has(square))
 }
 
 fn is_past(hinge: Step, square: Square) -> Bool {

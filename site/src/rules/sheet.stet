@@ -59,6 +59,35 @@ pub type Sheet {
   pub readonly slit_limit: Size,
 }
   claim count_slits(@cuts) <= @slit_limit
+  claim is_one_piece(@squares, @cuts)
+
+// Whether a part could be lifted away, since no paper holds it to anything else.
+pub spec fn comes_away(squares: Set<Square>, cuts: [Joint], part: Set<Square>) -> Bool {
+  every from in part {
+    every to in squares {
+      if are_joined(cuts, from, to) { part.has(to) }
+    }
+  }
+}
+
+pub spec fn are_joined(cuts: [Joint], a: Square, b: Square) -> Bool {
+  (is_joint(a, b) and not cuts.has(Joint { first: a, second: b }))
+    or (is_joint(b, a) and not cuts.has(Joint { first: b, second: a }))
+}
+
+pub spec fn is_joint(first: Square, second: Square) -> Bool {
+  (second.column == first.column + 1 and second.row == first.row)
+    or (second.column == first.column and second.row == first.row + 1)
+}
+
+// Lifting any square lifts them all.
+pub spec fn is_one_piece(squares: Set<Square>, cuts: [Joint]) -> Bool {
+  every part: Set<Square> {
+    if comes_away(squares, cuts, part) and any square in squares { part.has(square) } {
+      every square in squares { part.has(square) }
+    }
+  }
+}
 
 // Each # of the picture is a square.
 pub fn Sheet.new(picture: Str, slit_limit: Size) -> Sheet {
@@ -71,6 +100,7 @@ pub fn Sheet.new(picture: Str, slit_limit: Size) -> Sheet {
     }
   }
 
+  if not holds_together(squares, []) { panic("a sheet's picture is in several pieces") }
   Sheet { squares, cuts: [], slit_limit }
 }
 
@@ -86,28 +116,100 @@ pub fn Sheet.joints(self) -> List<Joint> {
 }
 
 // The steps from a square to those that are still joined to it.
-pub fn Sheet.steps_from(self, from: Square) -> List<Step> {
+pub fn Sheet.steps_from(self, from: Square) -> List<Step> { open_steps(@squares, @cuts, from) }
+
+fn open_steps(squares: Set<Square>, cuts: [Joint], from: Square) -> List<Step> {
+  claim every step in result {
+    step.from == from and squares.has(step.to()) and are_joined(cuts, from, step.to())
+  }
+
+  claim every to in squares {
+    if are_joined(cuts, from, to) {
+      any step in result { step.to() == to }
+    }
+  }
+
   steps = Side.all.map(side => Step { from, side })
-  steps.filter(step => @squares.has(step.to()) and not @cuts.has(step.joint()))
+  steps.filter(step => squares.has(step.to()) and not cuts.has(step.joint()))
 }
 
 // Spreads out from `start`, and gives the step by which each square is reached, nearest first.
 pub fn Sheet.walk(self, start: Square, may_enter: fn(Square) -> Bool) -> List<Step> {
+  spread(@squares, @cuts, start, may_enter).steps
+}
+
+// The squares that `walk` reaches, beginning with `start`.
+pub fn Sheet.region(self, start: Square, may_enter: fn(Square) -> Bool) -> Set<Square> {
+  spread(@squares, @cuts, start, may_enter).reached
+}
+
+data Spread { reached: Set<Square>, steps: List<Step> }
+
+fn spread(
+  squares: Set<Square>,
+  cuts: [Joint],
+  start: Square,
+  may_enter: fn(Square) -> Bool,
+) -> Spread {
+  claim result.reached.has(start)
+  claim every square in result.reached {
+    square == start or (squares.has(square) and may_enter(square))
+  }
+
+  // It goes wherever the paper leads, and nowhere else.
+  claim is_closed(squares, cuts, result.reached, may_enter)
+  claim every part: Set<Square> {
+    if part.has(start) and is_closed(squares, cuts, part, may_enter) {
+      every square in result.reached { part.has(square) }
+    }
+  }
+
+  // Nothing that it reaches can be lifted away from the start.
+  claim every part: Set<Square> {
+    if squares.has(start) and comes_away(squares, cuts, part) {
+      every square in result.reached { part.has(square) == part.has(start) }
+    }
+  }
+
   var reached = Set.of([start]), steps = List<Step>(), next = 0
   while next < reached.size {
-    for step in @steps_from(reached.key_at(next)) {
+    invariant 0 <= next <= reached.size
+    invariant every i in 0..next {
+      every to in squares {
+        if are_joined(cuts, reached.key_at(i), to) and may_enter(to) { reached.has(to) }
+      }
+    }
+
+    spec before = reached
+    onward = open_steps(squares, cuts, reached.key_at(next))
+    for at, step in onward {
+      invariant before.size <= reached.size
+      invariant every i in 0..before.size { reached.key_at(i) == before.key_at(i) }
+      invariant every square in before { reached.has(square) }
+      invariant every done in onward[..at] {
+        if may_enter(done.to()) { reached.has(done.to()) }
+      }
+
       if may_enter(step.to()) and reached.add(step.to()) { steps.push(step) }
     }
 
     next += 1
   }
 
-  steps
+  Spread { reached, steps }
 }
 
-// The squares that `walk` reaches, beginning with `start`.
-pub fn Sheet.region(self, start: Square, may_enter: fn(Square) -> Bool) -> List<Square> {
-  [start] + @walk(start, may_enter).map(step => step.to())
+spec fn is_closed(
+  squares: Set<Square>,
+  cuts: [Joint],
+  part: Set<Square>,
+  may_enter: fn(Square) -> Bool,
+) -> Bool {
+  every from in part {
+    every to in squares {
+      if are_joined(cuts, from, to) and may_enter(to) { part.has(to) }
+    }
+  }
 }
 
 pub fn Sheet.after_cutting(self, joints: [Joint]) -> Sheet {
@@ -126,9 +228,7 @@ pub fn Sheet.after_cutting(self, joints: [Joint]) -> Sheet {
     if not cuts.has(joint) { cuts.push(joint) }
   }
 
-  sheet = @with_cuts(cuts)
-  if not sheet.is_one_piece() { fail Refusal.would_fall_apart }
-  sheet
+  @with_cuts(cuts)
 }
 
 // Taping the middle of a slit leaves two, so this can run out of slits as well.
@@ -146,9 +246,14 @@ pub fn Sheet.after_taping(self, joint: Joint) -> Sheet {
 
 fn Sheet.with_cuts(self, take cuts: List<Joint>) -> Sheet {
   if count_slits(cuts) > @slit_limit { fail Refusal.out_of_slits }
+  if not holds_together(@squares, cuts) { fail Refusal.would_fall_apart }
   Sheet { squares: copy @squares, cuts, slit_limit: @slit_limit }
 }
 
-fn Sheet.is_one_piece(self) -> Bool {
-  @squares.is_empty() or @region(@squares.key_at(0), _ => true).size == @squares.size
+fn holds_together(squares: Set<Square>, cuts: [Joint]) -> Bool {
+  claim result == is_one_piece(squares, cuts)
+
+  if squares.is_empty() { return true }
+  reached = spread(squares, cuts, squares.key_at(0), _ => true).reached
+  squares.all(square => reached.has(square))
 }

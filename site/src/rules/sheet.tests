@@ -28,3 +28,8 @@ test "the last slit can be lengthened, but not split or added to" {
 
 expect Sheet("##", 1).after_cutting([right_of(0, 0)]) fails Refusal.would_fall_apart
 expect Sheet("##", 1).after_cutting([right_of(1, 0)]) fails Refusal.missed
+
+test "a ring can be cut once, but not twice" {
+  ring = Sheet("###\n#.#\n###", 2).after_cutting([right_of(0, 0)])
+  expect ring.after_cutting([below(2, 1)]) fails Refusal.would_fall_apart
+}
