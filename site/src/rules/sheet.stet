@@ -1,6 +1,7 @@
 // The sheet as it lies flat: its squares, the joints between them and the slits cut in it.
 import json { Json }
 import ./refusal { Refusal }
+import ./slits { count_slits, slit_starts }
 
 pub table Side | columns: Int | rows: Int {
   right        | 1            | 0
@@ -35,31 +36,19 @@ pub fn Step.joint(self) -> Joint {
   }
 }
 
-// Whether this joint carries on in a straight line from the end of `other`.
-fn Joint.continues(self, other: Joint) -> Bool {
-  if @first.row == @second.row {
-    other.first.row == other.second.row
-      and @first.column == other.first.column
-      and @first.row == other.first.row + 1
-  } else {
-    other.first.row != other.second.row
-      and @first.row == other.first.row
-      and @first.column == other.first.column + 1
-  }
-}
-
-// A slit is a straight run of cut joints, however long, so this counts the joints that begin one.
-fn count_slits(cuts: [Joint]) -> Int {
-  cuts.count(joint => not cuts.any(other => joint.continues(other)))
-}
-
 pub type Sheet {
   pub readonly squares: Set<Square>,
   pub readonly cuts: List<Joint>,
   pub readonly slit_limit: Size,
 }
-  claim count_slits(@cuts) <= @slit_limit
+  claim slit_starts(@cuts).size <= @slit_limit
   claim is_one_piece(@squares, @cuts)
+  claim every joint in @cuts { has_joint(@squares, joint) }
+  claim @cuts.all_distinct(joint => joint)
+
+pub spec fn has_joint(squares: Set<Square>, joint: Joint) -> Bool {
+  squares.has(joint.first) and squares.has(joint.second) and is_joint(joint.first, joint.second)
+}
 
 // Whether a part could be lifted away, since no paper holds it to anything else.
 pub spec fn comes_away(squares: Set<Square>, cuts: [Joint], part: Set<Square>) -> Bool {
@@ -110,9 +99,20 @@ pub fn Sheet.slit_count(self) -> Int { count_slits(@cuts) }
 
 // Every joint of the sheet, cut or not.
 pub fn Sheet.joints(self) -> List<Joint> {
-  steps =
-    @squares.keys().flat_map(from => [Step { from, side: :right }, Step { from, side: :bottom }])
-  steps.filter(step => @squares.has(step.to())).map(step => step.joint())
+  claim every joint: Joint { result.has(joint) == has_joint(@squares, joint) }
+
+  var joints = List<Joint>()
+  for first in @squares {
+    invariant every joint: Joint {
+      joints.has(joint) == (has_joint(@squares, joint) and not _rest.has(joint.first))
+    }
+
+    (right, bottom) = (first.beside(:right), first.beside(:bottom))
+    if @squares.has(right) { joints.push(Joint { first, second: right }) }
+    if @squares.has(bottom) { joints.push(Joint { first, second: bottom }) }
+  }
+
+  joints
 }
 
 // The steps from a square to those that are still joined to it.
@@ -221,14 +221,31 @@ pub fn Sheet.after_cutting(self, joints: [Joint]) -> Sheet {
       }
   }
 
+  // A cut is refused only if it's off the paper, is a slit too many or takes a piece off.
+  claim succeeds
+    == ((every joint in joints { has_joint(@squares, joint) })
+      and can_bear(self, merged(@cuts, joints)))
+
+  cuts = merged(@cuts, joints)
   own = @joints()
-  var cuts = copy @cuts
+  if not joints.all(joint => own.has(joint)) { fail Refusal.missed }
+  @with_cuts(cuts)
+}
+
+fn merged(cuts: [Joint], joints: [Joint]) -> List<Joint> {
+  claim every joint: Joint { result.has(joint) == (cuts.has(joint) or joints.has(joint)) }
+  claim if cuts.all_distinct(joint => joint) { result.all_distinct(joint => joint) }
+
+  var all: List<Joint> = cuts
   for joint in joints {
-    if not own.has(joint) { fail Refusal.missed }
-    if not cuts.has(joint) { cuts.push(joint) }
+    if not all.has(joint) { all.push(joint) }
   }
 
-  @with_cuts(cuts)
+  all
+}
+
+spec fn can_bear(sheet: Sheet, cuts: [Joint]) -> Bool {
+  slit_starts(cuts).size <= sheet.slit_limit and is_one_piece(sheet.squares, cuts)
 }
 
 // Taping the middle of a slit leaves two, so this can run out of slits as well.
@@ -241,10 +258,15 @@ pub fn Sheet.after_taping(self, joint: Joint) -> Sheet {
       }
   }
 
+  claim succeeds == can_bear(self, @cuts.filter(other => other != joint))
+
   @with_cuts(@cuts.filter(other => other != joint))
 }
 
 fn Sheet.with_cuts(self, take cuts: List<Joint>) -> Sheet {
+  proved require cuts.all_distinct(joint => joint)
+  proved require every joint in cuts { has_joint(@squares, joint) }
+
   if count_slits(cuts) > @slit_limit { fail Refusal.out_of_slits }
   if not holds_together(@squares, cuts) { fail Refusal.would_fall_apart }
   Sheet { squares: copy @squares, cuts, slit_limit: @slit_limit }
