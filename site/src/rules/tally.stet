@@ -1,7 +1,8 @@
 // How well the paper covers the toy.
 import ./pose { lies_on }
+import ./slits { slit_starts }
 import ./toy { Face }
-import ./wrapping { Wrapping }
+import ./wrapping { Wrapping, is_loose }
 
 pub data Tally {
   bare: List<Face>,
@@ -14,8 +15,12 @@ pub fn Tally.of(wrapping: Wrapping) -> Tally {
     result.bare.has(face) == (wrapping.toy.outside.has(face) and not is_covered(wrapping, face))
   }
 
+  claim result.doubled == wrapping.toy.outside.filter(face => layers(wrapping, face) >= 2)
+  claim result.loose_squares
+    == wrapping.sheet.squares.keys().count(square => is_loose(wrapping, square))
+
   // The present is wrapped exactly when every outside face has at least one layer.
-  claim result.is_wrapped() == every face in wrapping.toy.outside { is_covered(wrapping, face) }
+  claim result.is_wrapped() == hides_all_wood(wrapping)
 
   Tally {
     bare: wrapping.toy.outside.filter(face => layers_on(wrapping, face) == 0),
@@ -30,8 +35,17 @@ spec fn is_covered(wrapping: Wrapping, face: Face) -> Bool {
   any _, pose in wrapping.poses { lies_on(pose, face) }
 }
 
+pub spec fn hides_all_wood(wrapping: Wrapping) -> Bool {
+  every face in wrapping.toy.outside { is_covered(wrapping, face) }
+}
+
+spec fn layers(wrapping: Wrapping, face: Face) -> Int {
+  wrapping.poses.values().count(pose => lies_on(pose, face))
+}
+
 pub fn layers_on(wrapping: Wrapping, face: Face) -> Int {
   claim (result == 0) == not is_covered(wrapping, face)
+  claim result == layers(wrapping, face)
 
   center = face.center()
   wrapping.poses.count((_, pose) => pose.center == center)
@@ -43,9 +57,18 @@ pub table Star | label: Str {
   thrifty      | "No more slits than par"
 }
 
+pub spec fn earns(wrapping: Wrapping, par: Int, star: Star) -> Bool {
+  hides_all_wood(wrapping) and match star {
+    :wrapped => true
+    :tidy => every square in wrapping.sheet.squares { not is_loose(wrapping, square) }
+    :thrifty => slit_starts(wrapping.sheet.cuts).size <= par
+  }
+}
+
 pub fn stars_for(wrapping: Wrapping, par: Int) -> List<Star> {
   // Nothing is awarded while any wood shows.
   claim result.is_empty() == any face in wrapping.toy.outside { not is_covered(wrapping, face) }
+  claim result == Star.all.filter(star => earns(wrapping, par, star))
 
   tally = Tally.of(wrapping)
   if not tally.is_wrapped() { return [] }

@@ -95,5 +95,16 @@ pub fn Wrapping.face_under(self, square: Square) -> Face? {
   @toy.face_at((try @poses.get(square)).center)
 }
 
-pub fn Wrapping.is_on_wood(self, square: Square) -> Bool { @face_under(square) is not none }
+pub fn Wrapping.is_on_wood(self, square: Square) -> Bool {
+  claim result == not is_loose(self, square)
+
+  @face_under(square) is not none
+}
+
+pub spec fn is_loose(wrapping: Wrapping, square: Square) -> Bool {
+  if wrapping.poses.get(square) is some(pose) {
+    every face in wrapping.toy.outside { not lies_on(pose, face) }
+  }
+}
+
 pub fn Wrapping.is_placed(self) -> Bool { @is_on_wood(@pin) }
