@@ -1,9 +1,9 @@
 // All that a player can do to the paper.
 import json { Json }
-import ./folding { Touch }
+import ./folding { Touch, moves_only }
 import ./sheet { Joint, Square, Step }
 import ./toy { Face }
-import ./wrapping { Wrapping }
+import ./wrapping { Wrapping, is_loose }
 
 pub type Move =
   | hold(pin: Square)
@@ -29,6 +29,37 @@ pub fn after(wrapping: Wrapping, move: Move) -> Wrapping {
       wrapping.sheet.cuts.has(joint) or (move is :cut(joints) and joints.has(joint))
     }
   }
+
+  // Only tape mends a joint, and neither it nor the scissors move any paper.
+  claim if succeeds {
+    is_still = identical(result.poses, wrapping.poses) and result.pin == wrapping.pin
+    match move {
+      :cut(joints) => is_still and every joint: Joint {
+        result.sheet.cuts.has(joint) == (wrapping.sheet.cuts.has(joint) or joints.has(joint))
+      }
+      :tape(taped) => is_still and every joint: Joint {
+        result.sheet.cuts.has(joint) == (wrapping.sheet.cuts.has(joint) and joint != taped)
+      }
+      else => identical(result.sheet, wrapping.sheet)
+    }
+  }
+
+  // The chosen square is pinned on the chosen face.
+  claim if succeeds and move is :place(touch) {
+    result.pin == touch.square
+      and result.poses.get(touch.square) == touch.pose()
+      and not is_loose(result, touch.square)
+  }
+
+  // A crease moves nothing outside its flap, and never the pin.
+  claim if succeeds and move is :fold(hinge) | :unfold(hinge) {
+    moves_only(folding.flap_beyond(wrapping.sheet, hinge), wrapping.poses, result.poses)
+      and result.pin == wrapping.pin
+      and result.poses.get(result.pin) == wrapping.poses.get(wrapping.pin)
+  }
+
+  // A fold puts the square beyond its hinge on the wood.
+  claim if succeeds and move is :fold(hinge) { not is_loose(result, hinge.to()) }
 
   match move {
     :hold(pin) => folding.held_clear(wrapping.toy, wrapping.sheet, pin)

@@ -143,6 +143,18 @@ pub fn Sheet.region(self, start: Square, may_enter: fn(Square) -> Bool) -> Set<S
   spread(@squares, @cuts, start, may_enter).reached
 }
 
+// Whether uncut paper leads from `start` to `goal`, by squares that may be entered.
+pub spec fn reaches(
+  sheet: Sheet,
+  start: Square,
+  goal: Square,
+  may_enter: fn(Square) -> Bool,
+) -> Bool {
+  every part: Set<Square> {
+    if part.has(start) and is_closed(sheet.squares, sheet.cuts, part, may_enter) { part.has(goal) }
+  }
+}
+
 data Spread { reached: Set<Square>, steps: List<Step> }
 
 fn spread(
