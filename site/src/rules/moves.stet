@@ -1,6 +1,8 @@
 // All that a player can do to the paper.
 import json { Json }
-import ./folding { Touch, moves_only }
+import ./flaps { flap_beyond }
+import ./folding { Touch }
+import ./laying { moves_only }
 import ./sheet { Joint, Square, Step }
 import ./toy { Face }
 import ./wrapping { Wrapping, is_loose }
@@ -53,7 +55,7 @@ pub fn after(wrapping: Wrapping, move: Move) -> Wrapping {
 
   // A crease moves nothing outside its flap, and never the pin.
   claim if succeeds and move is :fold(hinge) | :unfold(hinge) {
-    moves_only(folding.flap_beyond(wrapping.sheet, hinge), wrapping.poses, result.poses)
+    moves_only(flap_beyond(wrapping.sheet, hinge), wrapping.poses, result.poses)
       and result.pin == wrapping.pin
       and result.poses.get(result.pin) == wrapping.poses.get(wrapping.pin)
   }
@@ -103,7 +105,7 @@ fn open_hinges(wrapping: Wrapping) -> List<Step> {
 
 // Whether a crease at this hinge would move the square, and leave the pin alone.
 fn swings(wrapping: Wrapping, hinge: Step, square: Square) -> Bool {
-  flap = folding.flap_beyond(wrapping.sheet, hinge)
+  flap = flap_beyond(wrapping.sheet, hinge)
   flap.has(square) and not flap.has(wrapping.pin)
 }
 

@@ -1,4 +1,5 @@
 // What each of the player's tools does to the thing that it's pointed at.
+import ./flaps { flap_beyond }
 import ./folding { Touch }
 import ./moves { Move }
 import ./pose { Pose }
@@ -69,9 +70,7 @@ pub fn Preview.of(wrapping: Wrapping, move: Move) -> Preview {
   preview = match move {
     :hold(square) => Preview { squares: [square] }
     :place(touch) => Preview { squares: [touch.square], face: touch.face }
-    :fold(hinge) | :unfold(hinge) => Preview {
-      squares: folding.flap_beyond(wrapping.sheet, hinge).keys(),
-    }
+    :fold(hinge) | :unfold(hinge) => Preview { squares: flap_beyond(wrapping.sheet, hinge).keys() }
     :cut(joints) => Preview { snips: joints }
     :tape(joint) => Preview { snips: [joint] }
   }
