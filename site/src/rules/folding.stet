@@ -61,8 +61,20 @@ fn check_hinge(wrapping: Wrapping, hinge: Step) {
 
 // How the square beyond the hinge would lie on the wood, if it can reach any.
 pub fn landing(wrapping: Wrapping, hinge: Step) -> Pose? {
+  require wrapping.poses.has(hinge.from)
+  spec near = wrapping.poses[hinge.from]
+  claim match result {
+    some(pose) => is_on_toy(wrapping.toy, pose)
+      and any bend: Bend { pose == near.beyond(hinge.side, bend) }
+    none => every bend: Bend { not is_on_toy(wrapping.toy, near.beyond(hinge.side, bend)) }
+  }
+
   choices = Bend.all.map(bend => wrapping.poses[hinge.from].beyond(hinge.side, bend))
   choices.first_where(pose => wrapping.toy.face_at(pose.center) is not none)
+}
+
+spec fn is_on_toy(toy: Toy, pose: Pose) -> Bool {
+  any face in toy.outside { lies_on(pose, face) }
 }
 
 fn swung(wrapping: Wrapping, hinge: Step, pose: Pose) -> Wrapping {

@@ -1,8 +1,8 @@
 // Smooths out a flap or the whole sheet, and keeps it out of the wood.
 import ./flaps { flap_beyond }
-import ./pose { Bend, Pose }
+import ./pose { Bend, Pose, are_level }
 import ./sheet { Sheet, Square, Step }
-import ./toy { Toy }
+import ./toy { Toy, is_buried }
 import ./wrapping { Poses, Wrapping }
 
 // Lays a piece of the sheet out flat from its root. Wherever it runs into wood, the rest of it
@@ -14,15 +14,25 @@ pub fn laid(
   root: Square,
   pose: Pose,
 ) -> Wrapping {
-  proved require piece.has(root)
+  proved require piece.has(root) and wrapping.sheet.squares.has(pin)
   claim if succeeds { is_rearranged(wrapping, result) and result.pin == pin }
   claim if succeeds {
     moves_only(piece, wrapping.poses, result.poses) and result.poses.get(root) == pose
   }
 
+  // If the piece can lie flat without breaking a rule, it does.
+  claim every fair: Wrapping {
+    if is_smoothed(wrapping, fair, piece, root, pose) { succeeds and have_same_poses(result, fair) }
+  }
+
   // The piece is taken out and added last, so that it lands on top of any other paper.
   var flat = wrapping.poses.filter((square, _) => not piece.has(square))
   smooth(edit flat, piece, root, pose)
+  prove every fair: Wrapping {
+    if is_smoothed(wrapping, fair, piece, root, pose) {
+      every square: Square { flat.get(square) == fair.poses.get(square) }
+    }
+  }
 
   var poses = copy flat
   ride_nearest_first(wrapping, edit poses, piece, root)
@@ -40,25 +50,55 @@ pub spec fn moves_only(piece: Set<Square>, before: Poses, after: Poses) -> Bool 
   every square: Square { piece.has(square) or after.get(square) == before.get(square) }
 }
 
+// Whether `after` is `before` with one piece laid flat from its root. Being a Wrapping, it has no
+// tear, and no paper in the wood.
+pub spec fn is_smoothed(
+  before: Wrapping,
+  after: Wrapping,
+  piece: Set<Square>,
+  root: Square,
+  pose: Pose,
+) -> Bool {
+  is_rearranged(before, after)
+    and moves_only(piece, before.poses, after.poses)
+    and lies_flat(after.poses, piece, root, pose)
+}
+
+spec fn lies_flat(poses: Poses, piece: Set<Square>, root: Square, pose: Pose) -> Bool {
+  every square in piece {
+    poses.get(square) is some(own) and are_level(pose, root, own, square)
+  }
+}
+
+pub spec fn have_same_poses(a: Wrapping, b: Wrapping) -> Bool {
+  every square: Square { a.poses.get(square) == b.poses.get(square) }
+}
+
 spec fn only_rides(piece: Set<Square>, root: Square, before: Poses, after: Poses) -> Bool {
   moves_only(piece, before, after) and after.get(root) == before.get(root)
 }
 
 fn smooth(edit poses: Poses, piece: Set<Square>, root: Square, pose: Pose) {
-  claim moves_only(piece, old poses, poses)
+  claim moves_only(piece, old poses, poses) and lies_flat(poses, piece, root, pose)
   claim if piece.has(root) { poses.get(root) == pose }
 
   for square in piece {
     invariant if piece.has(root) and not _rest.has(root) { poses.get(root) == pose }
+    invariant every done in piece {
+      _rest.has(done) or (poses.get(done) is some(own) and are_level(pose, root, own, done))
+    }
 
     poses[square] = pose.extended(root, square)
   }
 }
 
 fn ride_nearest_first(wrapping: Wrapping, edit poses: Poses, piece: Set<Square>, root: Square) {
+  spec is_clear = every _, pose in old poses { not is_buried(wrapping.toy, pose.center) }
+  claim if is_clear { identical(poses, old poses) }
   claim only_rides(piece, root, old poses, poses)
 
   for step in wrapping.sheet.walk(root, square => piece.has(square)) {
+    invariant if is_clear { identical(poses, old poses) }
     invariant only_rides(piece, root, old poses, poses)
 
     clear = ways_around_wood(wrapping.toy, poses, step).first() else continue

@@ -2,10 +2,10 @@
 import json { Json }
 import ./flaps { flap_beyond }
 import ./folding { Touch }
-import ./laying { moves_only }
-import ./sheet { Joint, Square, Step }
+import ./laying { have_same_poses, is_smoothed, moves_only }
+import ./sheet { Joint, Square, Step, are_joined }
 import ./toy { Face }
-import ./wrapping { Wrapping, is_loose }
+import ./wrapping { Wrapping, is_loose, is_untorn }
 
 pub type Move =
   | hold(pin: Square)
@@ -63,6 +63,19 @@ pub fn after(wrapping: Wrapping, move: Move) -> Wrapping {
   // A fold puts the square beyond its hinge on the wood.
   claim if succeeds and move is :fold(hinge) { not is_loose(result, hinge.to()) }
 
+  // A fair move is accepted, and puts every square where it should be.
+  claim every fair: Wrapping {
+    if is_fair(wrapping, move, fair) { succeeds and have_same_poses(result, fair) }
+  }
+
+  // A cut is refused only if the sheet refuses it. Tape also needs the two sides to meet.
+  claim if move is :cut(joints) { succeeds == (wrapping.sheet.after_cutting(joints) succeeds) }
+  claim if move is :tape(joint) {
+    succeeds
+      == (wrapping.sheet.after_taping(joint) returns taped
+        and is_untorn(wrapping.poses, taped.cuts))
+  }
+
   match move {
     :hold(pin) => folding.held_clear(wrapping.toy, wrapping.sheet, pin)
     :place(touch) => folding.placed(wrapping, touch)
@@ -71,6 +84,37 @@ pub fn after(wrapping: Wrapping, move: Move) -> Wrapping {
     :cut(joints) => wrapping.with_sheet(wrapping.sheet.after_cutting(joints))
     :tape(joint) => wrapping.with_sheet(wrapping.sheet.after_taping(joint))
   }
+}
+
+// Whether a move leads to `goal` with no need to ride up the wood.
+spec fn is_fair(wrapping: Wrapping, move: Move, goal: Wrapping) -> Bool {
+  match move {
+    :place(touch) => wrapping.sheet.squares.has(touch.square)
+      and wrapping.toy.outside.has(touch.face)
+      and is_smoothed(wrapping, goal, wrapping.sheet.squares, touch.square, touch.pose())
+    :fold(hinge) => can_crease(wrapping, hinge)
+      and folding.landing(wrapping, hinge) is some(pose)
+      and is_smoothed(wrapping, goal, flap_beyond(wrapping.sheet, hinge), hinge.to(), pose)
+    :unfold(hinge) => can_crease(wrapping, hinge)
+      and is_smoothed(
+        wrapping,
+        goal,
+        flap_beyond(wrapping.sheet, hinge),
+        hinge.to(),
+        wrapping.poses[hinge.from].beyond(hinge.side, :flat),
+      )
+    else => false
+  }
+}
+
+// A placed sheet can be creased at any uncut joint, unless that would move the pin.
+spec fn can_crease(wrapping: Wrapping, hinge: Step) -> Bool {
+  sheet = wrapping.sheet
+  sheet.squares.has(hinge.from)
+    and sheet.squares.has(hinge.to())
+    and are_joined(sheet.cuts, hinge.from, hinge.to())
+    and not is_loose(wrapping, wrapping.pin)
+    and not flap_beyond(sheet, hinge).has(wrapping.pin)
 }
 
 // What pressing on a square means: a loose one is folded down, and one that lies on the wood is

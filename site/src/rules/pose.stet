@@ -55,8 +55,18 @@ pub fn Pose.turned(self, quarters: Int) -> Pose {
 
 // The pose of `other` in a flat piece of paper in which `own` has this pose.
 pub fn Pose.extended(self, own: Square, other: Square) -> Pose {
+  claim are_level(self, own, result, other)
+
   beside = @center.moved(@across, steps: 2 * (other.column - own.column))
   Pose { ..self, center: beside.moved(@down, steps: 2 * (other.row - own.row)) }
+}
+
+// Whether two squares lie just as they do in the flat sheet.
+pub spec fn are_level(a: Pose, own: Square, b: Pose, other: Square) -> Bool {
+  a.across == b.across
+    and a.down == b.down
+    and a.out == b.out
+    and corner(b, 0, 0) == corner(a, 2 * (other.column - own.column), 2 * (other.row - own.row))
 }
 
 // The pose of the square beyond one side, if the paper bends there in this way.
@@ -67,6 +77,14 @@ pub fn Pose.beyond(self, side: Side, bend: Bend) -> Pose {
     :left => meet_side_by_side(result, self)
     :bottom => meet_end_to_end(self, result)
     :top => meet_end_to_end(result, self)
+  }
+
+  // The paper goes straight on, or turns toward its print in a valley and away in a mountain.
+  claim result.center != @center
+  claim match bend {
+    :flat => height_above(self, result) == 0 and result.out == @out
+    :valley => height_above(self, result) == 1
+    :mountain => height_above(self, result) == -1
   }
 
   heading = @toward(side)
@@ -83,6 +101,11 @@ pub fn Pose.beyond(self, side: Side, bend: Bend) -> Pose {
     :bottom => Pose { center, out, across: @across, down: onward }
     :top => Pose { center, out, across: @across, down: onward.opposite() }
   }
+}
+
+spec fn height_above(base: Pose, other: Pose) -> Int {
+  (from, to) = (base.center, other.center)
+  (to.x - from.x) * base.out.x + (to.y - from.y) * base.out.y + (to.z - from.z) * base.out.z
 }
 
 fn Pose.toward(self, side: Side) -> Direction {

@@ -9,7 +9,7 @@ pub type Poses = Map<Square, Pose>
 
 // Whether every two squares that are neighbors on the sheet still meet, or have a slit between
 // them.
-spec fn is_untorn(poses: Poses, cuts: [Joint]) -> Bool {
+pub spec fn is_untorn(poses: Poses, cuts: [Joint]) -> Bool {
   every first, a in poses {
     every second, b in poses {
       cuts.has(Joint { first, second }) or not are_parted(first, a, second, b)
