@@ -5,6 +5,7 @@ import ./sheet { Sheet, Square, Step, are_joined, reaches }
 // as it has to for the flap to swing.
 pub fn flap_beyond(sheet: Sheet, hinge: Step) -> Set<Square> {
   claim result.has(hinge.to()) and not result.has(hinge.from)
+  claim every square in result { square == hinge.to() or sheet.squares.has(square) }
 
   // Wherever the flap is joined to the rest of the sheet, that's on the line of the hinge.
   claim every inside in result {
@@ -15,15 +16,18 @@ pub fn flap_beyond(sheet: Sheet, hinge: Step) -> Set<Square> {
     }
   }
 
-  // It's all that can be reached from the hinge, without crossing the paper that's held behind it.
-  claim every square: Square {
-    result.has(square)
-      == reaches(sheet, hinge.to(), square, other => not is_held(sheet, hinge, other))
-  }
+  claim every square: Square { result.has(square) == is_in_flap(sheet, hinge, square) }
 
   held = sheet.region(hinge.from, square => not is_past(hinge, square))
   prove every square: Square { held.has(square) == is_held(sheet, hinge, square) }
   sheet.region(hinge.to(), square => not held.has(square))
+}
+
+// A flap is all that can be reached from its hinge, without crossing the paper held behind that.
+pub spec fn is_in_flap(sheet: Sheet, hinge: Step, square: Square) -> Bool {
+  opaque
+
+  reaches(sheet, hinge.to(), square, other => not is_held(sheet, hinge, other))
 }
 
 spec fn is_held(sheet: Sheet, hinge: Step, square: Square) -> Bool {

@@ -3,12 +3,12 @@
 import json { Json }
 import ./flaps { flap_beyond }
 import ./laying { laid }
-import ./pose { Bend, Pose, lies_on }
+import ./pose { Bend, Pose, every_edge_leads_to_a_face, lies_on }
 import ./refusal { Refusal }
-import ./sheet { Sheet, Square, Step, are_joined, reaches }
+import ./sheet { Sheet, Square, Step, is_uncut }
 import ./space { Point }
 import ./toy { Face, Toy }
-import ./wrapping { Poses, Wrapping, is_loose }
+import ./wrapping { Wrapping, is_loose }
 
 // Which square touches which face first, and by how many quarters the sheet is turned.
 pub data Touch { square: Square, face: Face, quarters: Int }
@@ -51,6 +51,8 @@ pub fn unfolded(wrapping: Wrapping, hinge: Step) -> Wrapping {
 }
 
 fn check_hinge(wrapping: Wrapping, hinge: Step) {
+  claim succeeds == (is_uncut(wrapping.sheet, hinge) and not is_loose(wrapping, wrapping.pin))
+
   sheet = wrapping.sheet
   if not sheet.squares.has(hinge.from) or not sheet.steps_from(hinge.from).has(hinge) {
     fail Refusal.missed
@@ -69,7 +71,18 @@ pub fn landing(wrapping: Wrapping, hinge: Step) -> Pose? {
     none => every bend: Bend { not is_on_toy(wrapping.toy, near.beyond(hinge.side, bend)) }
   }
 
+  // From a square on the wood, the next can always reach some.
+  claim if is_on_toy(wrapping.toy, near) { result is not none }
+
   choices = Bend.all.map(bend => wrapping.poses[hinge.from].beyond(hinge.side, bend))
+  prove every face in wrapping.toy.outside {
+    if lies_on(near, face) {
+      any choice in choices { is_on_toy(wrapping.toy, choice) }
+    }
+  } by {
+    every_edge_leads_to_a_face(wrapping.toy, face, near, hinge.side)
+  }
+
   choices.first_where(pose => wrapping.toy.face_at(pose.center) is not none)
 }
 
@@ -78,6 +91,8 @@ spec fn is_on_toy(toy: Toy, pose: Pose) -> Bool {
 }
 
 fn swung(wrapping: Wrapping, hinge: Step, pose: Pose) -> Wrapping {
+  proved require wrapping.sheet.squares.has(hinge.to())
+
   flap = flap_beyond(wrapping.sheet, hinge)
   if flap.has(wrapping.pin) { fail Refusal.nothing_to_fold }
   laid(wrapping, wrapping.pin, flap, hinge.to(), pose)

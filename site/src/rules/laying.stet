@@ -1,6 +1,7 @@
 // Smooths out a flap or the whole sheet, and keeps it out of the wood.
 import ./flaps { flap_beyond }
 import ./pose { Bend, Pose, are_level }
+import ./refusal { Refusal }
 import ./sheet { Sheet, Square, Step }
 import ./toy { Toy, is_buried }
 import ./wrapping { Poses, Wrapping }
@@ -15,10 +16,13 @@ pub fn laid(
   pose: Pose,
 ) -> Wrapping {
   proved require piece.has(root) and wrapping.sheet.squares.has(pin)
+  proved require every square in piece { wrapping.sheet.squares.has(square) }
   claim if succeeds { is_rearranged(wrapping, result) and result.pin == pin }
   claim if succeeds {
     moves_only(piece, wrapping.poses, result.poses) and result.poses.get(root) == pose
   }
+
+  claim succeeds or fails Refusal.would_tear(_) or fails Refusal.wood_in_the_way
 
   // If the piece can lie flat without breaking a rule, it does.
   claim every fair: Wrapping {
@@ -36,6 +40,7 @@ pub fn laid(
 
   var poses = copy flat
   ride_nearest_first(wrapping, edit poses, piece, root)
+  prove every square: Square { poses.has(square) == wrapping.sheet.squares.has(square) }
   Wrapping(wrapping.toy, wrapping.sheet, poses, pin) catch refusal {
     ridden_in_any_order(wrapping, pin, flat, piece, root) else fail refusal
   }
@@ -80,6 +85,10 @@ spec fn only_rides(piece: Set<Square>, root: Square, before: Poses, after: Poses
 
 fn smooth(edit poses: Poses, piece: Set<Square>, root: Square, pose: Pose) {
   claim moves_only(piece, old poses, poses) and lies_flat(poses, piece, root, pose)
+  claim every square: Square {
+    poses.has(square) == ((old poses).has(square) or piece.has(square))
+  }
+
   claim if piece.has(root) { poses.get(root) == pose }
 
   for square in piece {
@@ -94,10 +103,18 @@ fn smooth(edit poses: Poses, piece: Set<Square>, root: Square, pose: Pose) {
 
 fn ride_nearest_first(wrapping: Wrapping, edit poses: Poses, piece: Set<Square>, root: Square) {
   spec is_clear = every _, pose in old poses { not is_buried(wrapping.toy, pose.center) }
+  claim every square: Square {
+    if (old poses).has(square) { poses.has(square) }
+  }
+
   claim if is_clear { identical(poses, old poses) }
   claim only_rides(piece, root, old poses, poses)
 
   for step in wrapping.sheet.walk(root, square => piece.has(square)) {
+    invariant every square: Square {
+      if (old poses).has(square) { poses.has(square) }
+    }
+
     invariant if is_clear { identical(poses, old poses) }
     invariant only_rides(piece, root, old poses, poses)
 
@@ -176,5 +193,7 @@ fn ways_around_wood(toy: Toy, poses: Poses, step: Step) -> List<Pose> {
 }
 
 fn part_beyond(sheet: Sheet, step: Step, piece: Set<Square>, root: Square) -> Set<Square> {
+  claim every square in result { piece.has(square) and square != root }
+
   flap_beyond(sheet, step).filter(square => piece.has(square) and square != root)
 }

@@ -3,8 +3,9 @@
 import ./helpers { below, right_of }
 import ./moves { Move }
 import ./pose { Pose }
-import ./sheet { Joint, Square, Step }
+import ./sheet { Joint, Side, Square, Step }
 import ./space { Direction, Point }
+import ./toy { Face }
 import ./wrapping { Wrapping }
 
 // Where a square's top left corner is, and the ways to the next corners, in half cubes.
@@ -196,4 +197,39 @@ pub fn Model.after(self, move: Move) -> List<Model> {
     :tape(joint) => @with_cuts(@cuts.filter(other => other != joint))
     :hold(_) => panic("no rule says where a lifted sheet hangs")
   }
+}
+
+fn Model.is_on_wood(self, square: Square) -> Bool { @cubes_against(@paper[square]) == 1 }
+
+fn Model.hinges(self) -> List<Step> {
+  steps = @paper.keys().flat_map(from => Side.all.map(side => Step { from, side }))
+  steps.filter(step => @joined_to(step.from).has(step.to()))
+}
+
+fn Model.hinges_off_the_wood(self) -> List<Step> {
+  @hinges().filter(hinge => @is_on_wood(hinge.from) and not @is_on_wood(hinge.to()))
+}
+
+// Whether a loose square is in a flap that can be folded, or another in one that can be opened.
+pub fn Model.can_move(self, square: Square) -> Bool {
+  if not @is_on_wood(square) {
+    return @hinges_off_the_wood().any(
+      hinge => @flap(hinge.from, hinge.to()).has(square) and not @after(:fold(hinge)).is_empty()
+    )
+  }
+
+  @hinges().any(hinge => {
+    (near, far) = (@paper[hinge.from], @paper[hinge.to()])
+    is_bent = near.across != far.across or near.down != far.down
+    is_bent and @flap(hinge.from, hinge.to()).has(square) and not @after(:unfold(hinge)).is_empty()
+  })
+}
+
+// Whether one fold can bring a square from beside this face onto it.
+pub fn Model.can_cover(self, face: Face) -> Bool {
+  @hinges_off_the_wood().any(hinge => {
+    is_beside = swings(@paper[hinge.from], hinge.from, hinge.to())
+      .any(patch => patch.touches(face.cube) and patch.touches(plus(face.cube, unit(face.normal))))
+    is_beside and not @after(:fold(hinge)).is_empty()
+  })
 }

@@ -1,9 +1,11 @@
 // All that a player can do to the paper.
 import json { Json }
-import ./flaps { flap_beyond }
+import ./flaps { flap_beyond, is_in_flap }
 import ./folding { Touch }
 import ./laying { have_same_poses, is_smoothed, moves_only }
-import ./sheet { Joint, Square, Step, are_joined }
+import ./pose { lies_on }
+import ./refusal { Refusal }
+import ./sheet { Joint, Square, Step, is_uncut }
 import ./toy { Face }
 import ./wrapping { Wrapping, is_loose, is_untorn }
 
@@ -68,6 +70,14 @@ pub fn after(wrapping: Wrapping, move: Move) -> Wrapping {
     if is_fair(wrapping, move, fair) { succeeds and have_same_poses(result, fair) }
   }
 
+  // Only a tear or the wood can stop a crease from opening, or a flap from folding off the wood.
+  claim if (move is :unfold(hinge) and can_crease(wrapping, hinge))
+      or (move is :fold(hinge)
+        and can_crease(wrapping, hinge)
+        and not is_loose(wrapping, hinge.from)) {
+    succeeds or fails Refusal.would_tear(_) or fails Refusal.wood_in_the_way
+  }
+
   // A cut is refused only if the sheet refuses it. Tape also needs the two sides to meet.
   claim if move is :cut(joints) { succeeds == (wrapping.sheet.after_cutting(joints) succeeds) }
   claim if move is :tape(joint) {
@@ -109,17 +119,29 @@ spec fn is_fair(wrapping: Wrapping, move: Move, goal: Wrapping) -> Bool {
 
 // A placed sheet can be creased at any uncut joint, unless that would move the pin.
 spec fn can_crease(wrapping: Wrapping, hinge: Step) -> Bool {
+  not is_loose(wrapping, wrapping.pin) and can_swing(wrapping, hinge, hinge.to())
+}
+
+spec fn can_swing(wrapping: Wrapping, hinge: Step, square: Square) -> Bool {
   sheet = wrapping.sheet
-  sheet.squares.has(hinge.from)
-    and sheet.squares.has(hinge.to())
-    and are_joined(sheet.cuts, hinge.from, hinge.to())
-    and not is_loose(wrapping, wrapping.pin)
-    and not flap_beyond(sheet, hinge).has(wrapping.pin)
+  is_uncut(sheet, hinge)
+    and is_in_flap(sheet, hinge, square)
+    and not is_in_flap(sheet, hinge, wrapping.pin)
 }
 
 // What pressing on a square means: a loose one is folded down, and one that lies on the wood is
 // opened out again.
 pub fn for_square(wrapping: Wrapping, square: Square) -> Move? {
+  // What's offered is a crease that can be made, and its flap has the square.
+  claim match result {
+    some(:fold(hinge)) => is_loose(wrapping, square)
+      and can_swing(wrapping, hinge, square)
+      and not is_loose(wrapping, hinge.from)
+    some(:unfold(hinge)) => not is_loose(wrapping, square) and can_swing(wrapping, hinge, square)
+    some(_) => false
+    none => true
+  }
+
   if wrapping.is_on_wood(square) {
     :unfold(try last_crease_before(wrapping, square))
   } else {
@@ -129,6 +151,14 @@ pub fn for_square(wrapping: Wrapping, square: Square) -> Move? {
 
 // A fold that would put paper on this face. One that's allowed is preferred.
 pub fn for_face(wrapping: Wrapping, face: Face) -> Move? {
+  claim if result is some(move) {
+    move is :fold(hinge)
+      and can_swing(wrapping, hinge, hinge.to())
+      and not is_loose(wrapping, hinge.from)
+      and folding.landing(wrapping, hinge) is some(pose)
+      and lies_on(pose, face)
+  }
+
   hinges =
     open_hinges(wrapping).filter(hinge => folding.landing(wrapping, hinge)?.center == face.center())
   folds = hinges.filter(hinge => swings(wrapping, hinge, hinge.to())).map(hinge => Move.fold(hinge))
@@ -142,13 +172,24 @@ pub fn is_allowed(wrapping: Wrapping, move: Move) -> Bool {
 
 // The steps at which the paper leaves the wood.
 fn open_hinges(wrapping: Wrapping) -> List<Step> {
+  claim every hinge in result {
+    is_uncut(wrapping.sheet, hinge) and not is_loose(wrapping, hinge.from)
+  }
+
   lying = wrapping.sheet.squares.keys().filter(square => wrapping.is_on_wood(square))
+  prove every square in lying {
+    wrapping.sheet.squares.has(square) and not is_loose(wrapping, square)
+  }
+
   steps = lying.flat_map(square => wrapping.sheet.steps_from(square))
+  prove every step in steps { lying.has(step.from) and is_uncut(wrapping.sheet, step) }
   steps.filter(step => not wrapping.is_on_wood(step.to()))
 }
 
 // Whether a crease at this hinge would move the square, and leave the pin alone.
 fn swings(wrapping: Wrapping, hinge: Step, square: Square) -> Bool {
+  claim if is_uncut(wrapping.sheet, hinge) { result == can_swing(wrapping, hinge, square) }
+
   flap = flap_beyond(wrapping.sheet, hinge)
   flap.has(square) and not flap.has(wrapping.pin)
 }

@@ -169,6 +169,32 @@ pub proof fn a_square_lies_on_at_most_one_face(toy: Toy, pose: Pose, a: Face, b:
   claim if lies_on(pose, a) and lies_on(pose, b) { a == b }
 }
 
+// Beyond any edge of an outside face there's another: on a cube that rises there, or else on a cube
+// that's level with it, or else on its own cube.
+pub proof fn every_edge_leads_to_a_face(toy: Toy, face: Face, pose: Pose, side: Side) {
+  require toy.outside.has(face) and lies_on(pose, face)
+  require every bend: Bend { pose.beyond(side, bend) returns _ }
+  claim any bend: Bend {
+    any next in toy.outside { lies_on(pose.beyond(side, bend), next) }
+  }
+
+  heading = pose.toward(side)
+  level = face.cube.moved(heading)
+  rising = level.moved(face.normal)
+  next = if toy.cubes.has(rising) {
+    Face { cube: rising, normal: heading.opposite() }
+  } else if toy.cubes.has(level) {
+    Face { cube: level, normal: face.normal }
+  } else {
+    Face { cube: face.cube, normal: heading }
+  }
+
+  prove toy.outside.has(next)
+  prove lies_on(pose.beyond(side, :flat), next)
+    or lies_on(pose.beyond(side, :valley), next)
+    or lies_on(pose.beyond(side, :mountain), next)
+}
+
 spec fn corner(pose: Pose, across: Int, down: Int) -> (Int, Int, Int) {
   (
     pose.center.x + across * pose.across.x + down * pose.down.x,

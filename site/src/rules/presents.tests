@@ -87,8 +87,20 @@ test "so does a long game of folds and snips" (present: Present, seed: u32) {
 fn check_play(puzzle: Puzzle, whims: [Whim]) {
   var wrapping = puzzle.start()
   for whim in whims {
-    move = move_for(whim, puzzle, wrapping) else continue
-    allowed = Model.of(wrapping).after(move)
+    plain = Model.of(wrapping)
+    move = move_for(whim, puzzle, wrapping) else {
+      if whim is :press(number) {
+        expect not plain.can_move(choose(wrapping.sheet.squares.keys(), number))
+      }
+
+      if whim is :press_face(number) {
+        expect not plain.can_cover(choose(puzzle.toy.outside, number))
+      }
+
+      continue
+    }
+
+    allowed = plain.after(move)
     next = moves.after(wrapping, move) catch refusal {
       expect allowed.is_empty() and whim != :hint
       if whim is :press(_) | :press_face(_) { expect refusal is :would_tear(_) | :wood_in_the_way }

@@ -115,8 +115,20 @@ pub fn Sheet.joints(self) -> List<Joint> {
   joints
 }
 
+pub spec fn is_uncut(sheet: Sheet, step: Step) -> Bool {
+  sheet.squares.has(step.from)
+    and sheet.squares.has(step.to())
+    and are_joined(sheet.cuts, step.from, step.to())
+}
+
 // The steps from a square to those that are still joined to it.
-pub fn Sheet.steps_from(self, from: Square) -> List<Step> { open_steps(@squares, @cuts, from) }
+pub fn Sheet.steps_from(self, from: Square) -> List<Step> {
+  claim if @squares.has(from) {
+    every step in result { step.from == from and is_uncut(self, step) }
+  }
+
+  open_steps(@squares, @cuts, from)
+}
 
 fn open_steps(squares: Set<Square>, cuts: [Joint], from: Square) -> List<Step> {
   claim every step in result {
@@ -168,6 +180,12 @@ fn spread(
     square == start or (squares.has(square) and may_enter(square))
   }
 
+  claim every step in result.steps {
+    result.reached.has(step.from)
+      and squares.has(step.to())
+      and are_joined(cuts, step.from, step.to())
+  }
+
   // It goes wherever the paper leads, and nowhere else.
   claim is_closed(squares, cuts, result.reached, may_enter)
   claim every part: Set<Square> {
@@ -186,6 +204,12 @@ fn spread(
   var reached = Set.of([start]), steps = List<Step>(), next = 0
   while next < reached.size {
     invariant 0 <= next <= reached.size
+    invariant every taken in steps {
+      reached.has(taken.from)
+        and squares.has(taken.to())
+        and are_joined(cuts, taken.from, taken.to())
+    }
+
     invariant every i in 0..next {
       every to in squares {
         if are_joined(cuts, reached.key_at(i), to) and may_enter(to) { reached.has(to) }
@@ -196,6 +220,12 @@ fn spread(
     onward = open_steps(squares, cuts, reached.key_at(next))
     for at, step in onward {
       invariant before.size <= reached.size
+      invariant every taken in steps {
+        reached.has(taken.from)
+          and squares.has(taken.to())
+          and are_joined(cuts, taken.from, taken.to())
+      }
+
       invariant every i in 0..before.size { reached.key_at(i) == before.key_at(i) }
       invariant every square in before { reached.has(square) }
       invariant every done in onward[..at] {

@@ -49,6 +49,11 @@ pub fn Wrapping.new(toy: Toy, sheet: Sheet, take poses: Poses, pin: Square) -> W
       and result.pin == pin
   }
 
+  claim if poses.has(pin)
+      and every square: Square { poses.has(square) == sheet.squares.has(square) } {
+    succeeds or fails Refusal.would_tear(_) or fails Refusal.wood_in_the_way
+  }
+
   is_complete = sheet.squares.all(square => poses.has(square))
     and poses.all((square, _) => sheet.squares.has(square))
   if not is_complete or not poses.has(pin) { fail Refusal.missed }
