@@ -1,9 +1,13 @@
 import widgets/tabs
+import ./state/progress
 import ./views/bench { Bench }
 import ./views/counter { Counter }
 import ./views/help { Help }
 import ./views/keys
 import ./views/shelf { Shelf }
+
+// Nothing else on the page writes to storage, so every saved star comes by way of `record`.
+claim never uses Storage.set except [progress.save]
 
 view Page() {
   <main class="shop light" on.keydown={keys.press(event)}>

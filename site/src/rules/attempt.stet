@@ -1,14 +1,25 @@
 // A wrapping with the moves that led to it. Only moves are saved, and they're replayed through the
 // rules, so a saved game can't hold anything that a player couldn't have made.
 import ./moves { Move }
-import ./puzzle { Puzzle }
+import ./presents { Present }
+import ./tally { Star, earns, stars_for }
 import ./wrapping { Wrapping }
 
-pub type Attempt { pub readonly wrapping: Wrapping, pub readonly played: List<Move> }
+pub type Attempt {
+  pub readonly present: Present,
+  pub readonly wrapping: Wrapping,
+  pub readonly played: List<Move>,
+}
+  // It has that present's own toy, paper and slit limit.
+  claim identical(@wrapping.toy, @present.puzzle().toy)
+    and identical(@wrapping.sheet.squares, @present.puzzle().sheet.squares)
+    and @wrapping.sheet.slit_limit == @present.puzzle().sheet.slit_limit
 
 // Stops at the first move that's refused.
-pub fn Attempt.replay(puzzle: Puzzle, played: [Move]) -> Attempt {
-  var attempt = Attempt { wrapping: puzzle.start(), played: [] }
+pub fn Attempt.replay(present: Present, played: [Move]) -> Attempt {
+  claim result.present == present
+
+  var attempt = Attempt { present, wrapping: present.puzzle().start(), played: [] }
   for move in played {
     attempt.play(move) catch _ { break }
   }
@@ -19,7 +30,23 @@ pub fn Attempt.replay(puzzle: Puzzle, played: [Move]) -> Attempt {
 pub fn Attempt.play(edit self, move: Move) {
   // A move that's refused changes nothing.
   claim if fails { identical(self, old self) }
+  claim succeeds == (moves.after(old @wrapping, move) succeeds)
+  claim if succeeds {
+    identical(@wrapping, moves.after(old @wrapping, move))
+      and @played == old @played + [move]
+      and @present == old @present
+  }
 
   @wrapping = moves.after(@wrapping, move)
   @played.push(move)
+}
+
+pub fn Attempt.stars(self) -> List<Star> {
+  claim result == earned_by(self)
+
+  stars_for(@wrapping, @present.puzzle().par())
+}
+
+pub spec fn earned_by(attempt: Attempt) -> [Star] {
+  Star.all.filter(star => earns(attempt.wrapping, attempt.present.puzzle().slits.size, star))
 }

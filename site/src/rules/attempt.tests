@@ -3,13 +3,13 @@ import ./presents { Present }
 
 test "a replay stops at a fold that would tear" {
   puzzle = Present.calf.puzzle()
-  attempt = Attempt.replay(puzzle, [:place(puzzle.touch), fold(6, 6, :right), fold(6, 3, :top)])
+  attempt = Attempt.replay(:calf, [:place(puzzle.touch), fold(6, 6, :right), fold(6, 3, :top)])
   expect attempt.played == [:place(puzzle.touch)]
 }
 
 test "no saved moves can crash a replay" (present: Present, played: List<Move>) {
   puzzle = present.puzzle()
   all = [Move.place(puzzle.touch)] + played
-  kept = Attempt.replay(puzzle, all).played
+  kept = Attempt.replay(present, all).played
   expect kept.size >= 1 and kept == all[..kept.size]
 }

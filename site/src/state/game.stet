@@ -16,19 +16,19 @@ import ./words
 
 pub type Notice = quiet | refused(reason: Text, tears: List<Joint>) | hint(Move) | bare_face(Face)
 
-pub var present = Present.calf
 pub var tool = Tool.place
 pub var notice = Notice.quiet
 var aimed: Target? = none
-var attempt = Attempt.replay(Present.calf.puzzle(), [])
+var attempt = Attempt.replay(:calf, [])
 var history = undo.History<Attempt>.new()
 
+pub live present = @attempt.present
 pub live puzzle = @present.puzzle()
 pub live wrapping = @attempt.wrapping
 pub live can_undo = @history.can_undo()
 pub live can_redo = @history.can_redo()
 pub live is_untouched = @wrapping == @puzzle.start()
-pub live stars = tally.stars_for(@wrapping, @puzzle.par())
+pub live stars = @attempt.stars()
 pub live is_perfect = @stars.size == tally.Star.all.size
 pub live is_wrapped = @look.tally.is_wrapped()
 pub live look = Look.of(@present, @wrapping)
@@ -57,8 +57,7 @@ fn open(chosen: Present) {
   motion.reset()
   @history.clear()
   @notice = :quiet
-  @present = chosen
-  @attempt = Attempt.replay(chosen.puzzle(), progress.played_on(chosen))
+  @attempt = Attempt.replay(chosen, progress.played_on(chosen))
   choose_tool(if @wrapping.is_placed() { :fold } else { :place })
 }
 
@@ -97,7 +96,7 @@ pub fn make(move: Move) {
 }
 
 pub fn start_over() {
-  go_to(Attempt.replay(@puzzle, []))
+  go_to(Attempt.replay(@present, []))
   @tool = :place
 }
 
@@ -125,7 +124,7 @@ fn changed_from(before: Wrapping) {
   @aimed = none
 }
 
-fn save() { progress.save(@present, @attempt.played, @stars.size) }
+fn save() { progress.save(@attempt) }
 
 pub fn ask_for_hint() {
   if @is_perfect { return }

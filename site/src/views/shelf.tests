@@ -37,6 +37,30 @@ test "stars outlast starting over, and play in another tab" {
   expect tab.texts(css(".stars")) == ["☆☆☆", "★★★", "☆☆☆", "☆☆☆", "☆☆☆"]
 }
 
+test "no star is saved until the last face is covered, and another tab can't take one away" {
+  set_time_limit(3m)
+  (other, tab) = (open_shop(), open_shop())
+  while counts(tab)[0] != "0 of 38" {
+    expect tab.texts(css(".stars"))[0] == "☆☆☆"
+    tab.click("Hint")
+    tab.click("Do it")
+  }
+
+  stars: List<Text> = [
+    if counts(tab)[2] == "0" { "★★★" } else { "★★☆" },
+    "☆☆☆",
+    "☆☆☆",
+    "☆☆☆",
+    "☆☆☆",
+  ]
+  expect tab.texts(css(".stars")) == stars
+
+  // The later tab's work replaces the parcel.
+  cut_penciled_slits(other)
+  tab.reload()
+  expect counts(tab) == ["38 of 38", "0", "40", "2 of 4"] and tab.texts(css(".stars")) == stars
+}
+
 test "a save that can't be read gives a fresh shop" {
   tab = open_shop()
   tab.store(:local, "progress", "scribble")
