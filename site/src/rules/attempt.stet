@@ -2,7 +2,7 @@
 // rules, so a saved game can't hold anything that a player couldn't have made.
 import ./moves { Move }
 import ./presents { Present }
-import ./tally { Star, earns, stars_for }
+import ./tally { Star, earns, hides_all_wood, stars_for }
 import ./wrapping { Wrapping }
 
 pub type Attempt {
@@ -49,4 +49,16 @@ pub fn Attempt.stars(self) -> List<Star> {
 
 pub spec fn earned_by(attempt: Attempt) -> [Star] {
   Star.all.filter(star => earns(attempt.wrapping, attempt.present.puzzle().slits.size, star))
+}
+
+// A finished present. The gift tag is drawn from one of these, which only this file can make.
+pub type Parcel { attempt: Attempt, pub readonly stars: List<Star> }
+  claim hides_all_wood(@attempt.wrapping) and @stars == earned_by(@attempt)
+
+pub fn Attempt.parcel(self) -> Parcel? {
+  claim (result is not none) == hides_all_wood(@wrapping)
+  claim if result is some(parcel) { identical(parcel.attempt, self) }
+
+  stars = @stars()
+  if stars.is_empty() { none } else { Parcel { attempt: self, stars } }
 }

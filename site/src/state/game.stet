@@ -28,9 +28,8 @@ pub live wrapping = @attempt.wrapping
 pub live can_undo = @history.can_undo()
 pub live can_redo = @history.can_redo()
 pub live is_untouched = @wrapping == @puzzle.start()
-pub live stars = @attempt.stars()
-pub live is_perfect = @stars.size == tally.Star.all.size
-pub live is_wrapped = @look.tally.is_wrapped()
+pub live parcel = @attempt.parcel()
+pub live is_perfect = @parcel?.stars.size == tally.Star.all.size
 pub live look = Look.of(@present, @wrapping)
 
 live aimed_move = if @aimed is some(target) { @tool.move_for(@wrapping, target) } else { none }
@@ -119,7 +118,7 @@ fn go_to(next: Attempt) {
 fn changed_from(before: Wrapping) {
   save()
   motion.swing_from(before)
-  if not @is_wrapped { motion.stop_spinning() }
+  if @parcel is none { motion.stop_spinning() }
   @notice = :quiet
   @aimed = none
 }

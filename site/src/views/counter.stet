@@ -10,8 +10,8 @@ pub view Counter() {
   <section class="counter" aria-label="Counter">
     <div class="window"><Stage/></div>
     <Counts/>
-    if game.is_wrapped {
-      <Finale/>
+    if game.parcel is some(parcel) {
+      <Finale parcel={parcel}/>
     } else {
       <button class="corner" on.click={game.find_bare_wood()}>
         <Icon name={icons.search}/>"Find bare wood"
@@ -23,8 +23,8 @@ pub view Counter() {
 
 view Advice() {
   match game.notice {
-    :quiet if game.is_wrapped => {
-      <p>{words.praise(game.stars)}</p>
+    :quiet if game.parcel is some(parcel) => {
+      <p>{words.praise(parcel.stars)}</p>
       if game.present.next() is some(next) {
         <button class="primary" on.click={game.choose_present(next)}>"Next present"</button>
       }

@@ -1,23 +1,24 @@
 // What appears once no wood shows.
 import icons { Icon }
+import ../rules/attempt { Parcel }
 import ../rules/tally { Star }
 import ../state/game
 import ../state/motion
 
-pub view Finale() {
+pub view Finale(parcel: Parcel) {
   // Tucking in the last loose flap earns another spin.
   task show_off {
-    restart on game.stars
+    restart on parcel.stars
 
     if not motion.prefers_stillness() { motion.spin() }
   }
 
-  <Confetti key={game.stars.size}/>
+  <Confetti key={parcel.stars.size}/>
   <aside class="gift-tag">
     <h2>"Wrapped!"</h2>
     <ul>
       for star in Star.all {
-        is_earned = game.stars.has(star)
+        is_earned = parcel.stars.has(star)
         <li class.earned={is_earned}>
           <span role="img" aria-label={if is_earned { "Earned" } else { "Not earned" }}>
             if is_earned { "★" } else { "☆" }

@@ -28,6 +28,34 @@ test "the calf is wrapped by the fold that covers its last face, and no sooner" 
   expect tab.texts(stars) == ["★ No wood shows", "★ No flap left loose", "☆ No more slits than par"]
 }
 
+test "the gift tag shows exactly while no face is bare" {
+  set_time_limit(3m)
+  tab = open_shop()
+  always(
+    () => tab.is_visible("Wrapped!") == counts(tab)[0].starts_with("0 of"),
+    () => {
+      while tab.is_enabled("Hint") {
+        tab.click("Hint")
+        tab.click("Do it")
+      }
+
+      expect tab.is_visible("Wrapped!")
+      pick_square(tab, 7, 0)
+      expect not tab.is_visible("Wrapped!")
+      for button in ["Start over", "Next present"] {
+        tab.click("Undo")
+        expect tab.is_visible("Wrapped!")
+        tab.click(button)
+        expect not tab.is_visible("Wrapped!")
+      }
+    },
+  )
+
+  tab.reload()
+  tab.click(css("[role=tab]", showing: "The Calf"))
+  expect tab.is_visible("Wrapped!")
+}
+
 test "the finished parcel spins, and comes to rest" {
   set_time_limit(3m)
   tab = open_shop()
