@@ -119,7 +119,7 @@ fn ride_nearest_first(wrapping: Wrapping, edit poses: Poses, piece: Set<Square>,
     invariant only_rides(piece, root, old poses, poses)
 
     clear = ways_around_wood(wrapping.toy, poses, step).first() else continue
-    rest = part_beyond(wrapping.sheet, step, piece, root)
+    rest = part_that_rides(flap_beyond(wrapping.sheet, step), piece, root)
     smooth(edit poses, rest, step.to(), clear)
     ride_nearest_first(wrapping, edit poses, rest, step.to())
   }
@@ -175,9 +175,10 @@ fn with_one_more_crease(
     for way in ways_around_wood(toy, poses, step) {
       invariant every earlier in found { only_rides(piece, root, poses, earlier) }
 
-      if flap_beyond(sheet, step).has(root) { continue }
+      flap = flap_beyond(sheet, step)
+      if flap.has(root) { continue }
       var creased = copy poses
-      smooth(edit creased, part_beyond(sheet, step, piece, root), step.to(), way)
+      smooth(edit creased, part_that_rides(flap, piece, root), step.to(), way)
       found.push(creased)
     }
   }
@@ -192,8 +193,8 @@ fn ways_around_wood(toy: Toy, poses: Poses, step: Step) -> List<Pose> {
   choices.filter(choice => not toy.buries(choice.center))
 }
 
-fn part_beyond(sheet: Sheet, step: Step, piece: Set<Square>, root: Square) -> Set<Square> {
+fn part_that_rides(flap: Set<Square>, piece: Set<Square>, root: Square) -> Set<Square> {
   claim every square in result { piece.has(square) and square != root }
 
-  flap_beyond(sheet, step).filter(square => piece.has(square) and square != root)
+  flap.filter(square => piece.has(square) and square != root)
 }

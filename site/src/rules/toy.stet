@@ -30,23 +30,21 @@ spec fn is_glued(cubes: [Point], face: Face) -> Bool {
 pub type Toy {
   pub readonly cubes: List<Point>,
   pub readonly outside: List<Face>,
-  glued: List<Face>,
+  seams: Set<Point>,  // These are the centers of the faces that are glued.
 }
   // The outside faces are exactly those that have no other cube against them.
   claim every face in @outside { @cubes.has(face.cube) and not is_glued(@cubes, face) }
   claim every face: Face {
     if @cubes.has(face.cube) and not is_glued(@cubes, face) { @outside.has(face) }
   }
-  claim every face: Face {
-    @glued.has(face) == (@cubes.has(face.cube) and is_glued(@cubes, face))
-  }
+  claim every center: Point { @seams.has(center) == is_seam(@cubes, center) }
 
 pub fn Toy.new(cubes: [Point]) -> Toy {
   faces = faces_of(cubes)
   Toy {
     cubes,
     outside: faces.filter(face => not has_neighbor(cubes, face)),
-    glued: faces.filter(face => has_neighbor(cubes, face)),
+    seams: Set.of(faces.filter(face => has_neighbor(cubes, face)).map(face => face.center())),
   }
 }
 
@@ -90,13 +88,15 @@ pub fn Toy.face_at(self, center: Point) -> Face? {
 pub fn Toy.buries(self, center: Point) -> Bool {
   claim result == is_buried(self, center)
 
-  @glued.any(face => face.center() == center)
+  @seams.has(center)
 }
 
 // A place is inside the wood if it's where two cubes are glued together.
-pub spec fn is_buried(toy: Toy, center: Point) -> Bool {
+pub spec fn is_buried(toy: Toy, center: Point) -> Bool { is_seam(toy.cubes, center) }
+
+spec fn is_seam(cubes: [Point], center: Point) -> Bool {
   any face: Face {
-    toy.cubes.has(face.cube) and is_glued(toy.cubes, face) and is_centered_at(face, center)
+    cubes.has(face.cube) and is_glued(cubes, face) and is_centered_at(face, center)
   }
 }
 
