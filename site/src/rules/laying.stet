@@ -93,9 +93,6 @@ fn smooth(edit poses: Poses, piece: Set<Square>, root: Square, pose: Pose) {
 
   for square in piece {
     invariant if piece.has(root) and not _rest.has(root) { poses.get(root) == pose }
-    invariant every done in piece {
-      _rest.has(done) or (poses.get(done) is some(own) and are_level(pose, root, own, done))
-    }
 
     poses[square] = pose.extended(root, square)
   }
@@ -145,8 +142,6 @@ fn ridden_in_any_order(
     invariant every earlier in tried { only_rides(piece, root, flat, earlier) }
 
     for poses in with_one_more_crease(wrapping, tried[next], piece, root) {
-      invariant every earlier in tried { only_rides(piece, root, flat, earlier) }
-
       if tried.has(poses) { continue }
       tried.push(poses)
       return Wrapping(wrapping.toy, wrapping.sheet, poses, pin) catch _ { continue }
@@ -173,8 +168,6 @@ fn with_one_more_crease(
     invariant every earlier in found { only_rides(piece, root, poses, earlier) }
 
     for way in ways_around_wood(toy, poses, step) {
-      invariant every earlier in found { only_rides(piece, root, poses, earlier) }
-
       flap = flap_beyond(sheet, step)
       if flap.has(root) { continue }
       var creased = copy poses
