@@ -48,7 +48,8 @@ pub fn after(wrapping: Wrapping, move: Move) -> Wrapping {
     }
   }
 
-  // The chosen square is pinned on the chosen face.
+  // The chosen square gets the pin, and is placed on the chosen face.
+  claim if succeeds and move is :hold(pin) { result.pin == pin }
   claim if succeeds and move is :place(touch) {
     result.pin == touch.square
       and result.poses.get(touch.square) == touch.pose()

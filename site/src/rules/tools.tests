@@ -13,6 +13,13 @@ test "the sheet keeps its turn as it's moved to another square or face" {
   expect touch_of(slid) == Touch { square: square(1, 0), face: face(0, 1, :south), quarters: 1 }
 }
 
+test "a square that's picked while the sheet is lifted is the next to touch" {
+  lifted = play(lay_out("#", "##", square(0, 0), face(0, 0, :south)), [:hold(square(0, 0))])
+  picked = use(:place, lifted, :square(square(1, 0)))
+  expect not picked.is_placed()
+  expect use(:place, picked, :face(face(0, 0, :up))).face_under(square(1, 0)) == face(0, 0, :up)
+}
+
 test "snipping a slit again tapes it" {
   whole = lay_out("#", "##\n##", square(0, 0), face(0, 0, :south))
   slit = use(:cut, whole, :joints([below(1, 0)]))
