@@ -26,7 +26,8 @@ These are from SPEC.md.
 These were decided here.
 
 - A slit is a straight cut of any length. Each sheet allows two more than its par, which is the number in the shopkeeper's answer, and may not be the fewest possible. No cut may take a piece right off.
-- A fold makes one straight crease, and swings the whole flap beyond it, smoothed flat. Paper that would end up inside the wood rides up it instead, unless that would tear it.
+- A fold makes one straight crease, and swings the whole flap beyond it, smoothed flat. Paper that would end up inside the wood rides up it instead, at the nearest wood first. If that would tear it, the other orders are tried, and the move is refused only if none works.
+- A flap never includes the pinned square. Picking a square that lies on the wood opens a crease of its own flap, if it has one with room to open.
 - Only where a flap lands matters. It may pass through wood or paper on its way, and it lands on top. Loose flaps may cross each other.
 - The horns and the tail are decoration, and lie flat under the paper.
 - Moving the sheet opens its folds, and keeps its slits.
@@ -34,29 +35,54 @@ These were decided here.
 
 ## What's proved
 
-These hold for any toy and any sheet. The proofs are about calls that return, and don't rule out a panic.
+These hold for any toy and any sheet. The proofs are about calls that return, and don't rule out a panic or a search that never ends.
 
-- Every square is in exactly one place, and no place is on two outside faces.
-- Neighboring squares meet at both corners of their shared edge, unless there's a slit between them. This is checked on every move. What's proved is that the check finds a tear exactly when there is one, and that no move can get around it.
-- Only a cut adds a slit, and only where it was asked to. No move adds or removes paper, and a refused move changes nothing.
-- A toy's outside faces are exactly those with no cube against them. The bare ones are exactly those with no square on them. The present is wrapped, and earns a star, exactly when there are none.
-- The count of slits never passes the sheet's limit, which is checked on every cut. How slits are counted is only tested.
+**The paper**
+
+- Every square is in exactly one place. Its sides are at right angles, and its print isn't mirrored.
+- A square counts as lying on a face exactly when its four corners are that face's four corners, so one that stands on edge covers nothing. It lies on at most one outside face.
+- Each straight run of cut joints counts as one slit.
+
+**The moves**
+
+- No move changes the toy or the slit limit, or adds or removes paper. A refused move changes nothing.
+- Only a cut parts a joint and only tape mends one, each just where it was asked to, and neither moves any paper.
+- A cut is accepted unless it's off the paper, is a slit too many or takes a piece off. Tape is accepted unless it would break a rule in the next section.
+- Placing puts the chosen square on the chosen face, print outward.
+- A flap is joined to the rest of the sheet only along the straight line of its crease. Folding or opening it moves nothing outside it, and never the pin. A fold puts the square beyond its hinge on the wood.
+- A placing is accepted if the sheet can lie flat there, untorn and clear of the wood. So is folding or opening a flap of a placed sheet, if the flap can. The paper then lies just so. **Whether paper that has to ride up the wood is accepted, and where it goes, is only tested.**
+- With the Fold tool, what's offered for a square is a crease whose flap has that square, and what's offered for a face is a fold onto that face. Once the sheet is placed, only a tear or the wood can stop either. **That anything is offered is only tested.**
+
+**The score**
+
+- A toy's outside faces are exactly those with no cube against them. The bare ones are those with no square on them, the doubled ones have two or more, and the loose squares are those on no face.
+- The first star is earned exactly when no face is bare. The second also needs no loose square, and the third no more slits than that giraffe's par.
+- The "Wrapped!" tag is drawn from a `Parcel`, which a game has exactly when every face of its giraffe is covered, and which holds just the stars earned. **No claim can say what a view draws, so that the page shows the tag for the game in play is only tested.**
+- Recording a game keeps the greater of that giraffe's best stars and those just earned, and leaves the other giraffes alone. So it never loses a star, or adds one while wood shows. The compiler checks that only `progress.save` writes to storage. **That its one line records the game in play is only tested,** and stars that are read back from storage are trusted.
+
+## What's checked on every move
+
+The code proposes a result, and the move is refused unless these hold. What's proved is that each check is exact, and that no move can get around it.
+
+- Neighboring squares meet at both corners of their shared edge, unless there's a slit between them.
+- No square is between two cubes.
+- The slits are within the sheet's limit, and the sheet is in one piece. These two are checked whenever the slits change.
 
 ## What's only tested
 
-- That placing and folding put the paper where it should go, that fair folds are allowed, that paper stays out of the wood, and that the sheet stays in one piece.
-- The counts of doubled faces and loose squares, which are compared with a plain model after random play, and the second and third stars.
-- That every giraffe can be wrapped for three stars, and that hints finish the job after random play.
-- The drawing, the pointer, touch, the keys, undo and saving. Page tests play in Chromium, and read back the figures and some pixels of both canvases.
+- Random play is compared with a plain model, in rules/model.tests. Each placing, fold, opening, cut and taping has to be refused exactly when the model refuses it, and otherwise leave the paper in a way that the model allows. A pick may offer nothing only if the model has no move for it.
+- Which way the sheet is turned, that it hangs clear when it's lifted, and which moves the Place and Cut tools ask for.
+- That every giraffe can be wrapped for three stars, that its limit is two more than its par, and that hints finish the job after random play.
+- The drawing, the pointer, touch, the keys, undo and saving, and that a flap lands on top. Page tests play in Chromium, and read back the figures, the tag, the saved stars and some pixels of both canvases.
 
 ## The code
 
 | In site/src | What it has |
 |-|-|
-| rules/ | The game, in whole numbers, with all the claims. Start at wrapping.stet, and then read folding.stet |
+| rules/ | The game, in whole numbers, with nearly all the claims. Start at wrapping.stet, and then read moves.stet |
 | scene/ | The camera, the swing of a flap, and what the pointer is on |
 | paint/ | The drawing on the two canvases |
-| state/ | The game in play, its animations and what's saved |
+| state/ | The game in play, its animations and what's saved. progress.stet has the claims about saved stars |
 | views/ | The markup and its handlers |
 
 It uses Stet's look, icons, tabs, dialog, shortcuts, extra/gestures and extra/undo. It leaves out toasts, since a refusal has to stay for as long as its tear is marked, and tooltips, since the game's buttons all have words on them.
