@@ -71,7 +71,7 @@ The code proposes a result, and the move is refused unless these hold. What's pr
 ## What's only tested
 
 - Random play is compared with a plain model, in rules/model.tests. Each placing, fold, opening, cut and taping has to be refused exactly when the model refuses it, and otherwise leave the paper in a way that the model allows. A pick may offer nothing only if the model has no move for it.
-- Which way the sheet is turned, that it hangs clear when it's lifted, and which moves the Place and Cut tools ask for.
+- Which way the sheet is turned, that it hangs clear when it's lifted, and that each tool asks for the right move.
 - That every giraffe can be wrapped for three stars, that its limit is two more than its par, and that hints finish the job after random play.
 - The drawing, the pointer, touch, the keys, undo and saving, and that a flap lands on top. Page tests play in Chromium, and read back the figures, the tag, the saved stars and some pixels of both canvases.
 
