@@ -1,5 +1,5 @@
 import test_tabs { BrowserTab, css }
-import ../player { counts, cut_penciled_slits, open_shop, place_on_ring }
+import ../player { counts, cut_penciled_slits, open_shop, pick_square, place_on_ring }
 
 with test_tabs
 
@@ -59,6 +59,17 @@ test "no star is saved until the last face is covered, and another tab can't tak
   cut_penciled_slits(other)
   tab.reload()
   expect counts(tab) == ["38 of 38", "0", "40", "2 of 4"] and tab.texts(css(".stars")) == stars
+}
+
+test "a click in a tab that was left open doesn't erase the work done in another" {
+  (idle, tab) = (open_shop(), open_shop())
+  _ = place_on_ring(tab)
+  cut_penciled_slits(tab)
+
+  // This square has the pin already, so picking it changes nothing.
+  pick_square(idle, 6, 6)
+  tab.reload()
+  expect counts(tab) == ["29 of 38", "0", "31", "2 of 4"]
 }
 
 test "a save that can't be read gives a fresh shop" {
