@@ -1,5 +1,10 @@
+import random
 import test_tabs { BrowserTab, css }
 import ../player { counts, cut_penciled_slits, open_shop, pick_square, place_on_ring }
+import ../rules/moves
+import ../rules/presents { Present }
+import ../rules/tally { Tally }
+import ../rules/wrapping { Wrapping }
 
 with test_tabs
 
@@ -70,6 +75,52 @@ test "a click in a tab that was left open doesn't erase the work done in another
   pick_square(idle, 6, 6)
   tab.reload()
   expect counts(tab) == ["29 of 38", "0", "31", "2 of 4"]
+}
+
+fn counts_of(wrapping: Wrapping) -> List<Text> {
+  Tally { bare, doubled, loose_squares } = Tally.of(wrapping)
+  ["{bare.size} of 38", "{doubled.size}", "{loose_squares}", "{wrapping.sheet.slit_count()} of 4"]
+}
+
+test "tabs that take turns play one game, and each can undo only its own latest moves" {
+  set_time_limit(3m)
+  (tabs, puzzle) = ([open_shop(), open_shop()], Present.calf.puzzle())
+  var dice = random.new(each(1, 2, 3)), game = puzzle.start()
+  var last_mover = 0, undoable = List<Wrapping>()
+  for _ in 0..20 {
+    (mover, before) = (dice.below(2), copy game)
+    tab = tabs[mover]
+    expect tab.is_enabled("Undo") == (mover == last_mover and not undoable.is_empty())
+    match dice.below(8) {
+      0 | 1 if tab.is_enabled("Undo") => {
+        tab.click("Undo")
+        game = undoable.pop() else panic("Undo is enabled")
+      }
+      2 => {
+        if dice.below(2) == 0 { tab.reload() } else { look_at_another(tab) }
+        if mover == last_mover { undoable.clear() }
+      }
+      roll => {
+        if roll == 3 and game != puzzle.start() {
+          tab.click("Start over")
+          game = puzzle.start()
+        } else {
+          for button in ["Hint", "Do it"] { tab.click(button) }
+          game = moves.after(game, puzzle.hint(game) else panic("the calf takes more moves"))
+        }
+
+        if mover != last_mover { undoable.clear() }
+        undoable.push(before)
+        last_mover = mover
+      }
+    }
+
+    for shown in tabs { expect counts(shown) == counts_of(game) }
+  }
+}
+
+fn look_at_another(tab: BrowserTab) {
+  for title in ["The Sleeper", "The Calf"] { choose(tab, title) }
 }
 
 test "a save that can't be read gives a fresh shop" {
