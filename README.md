@@ -31,7 +31,7 @@ These were decided here.
 - Only where a flap lands matters. It may pass through wood or paper on its way, and it lands on top. Loose flaps may cross each other.
 - The horns and the tail are decoration, and lie flat under the paper.
 - Moving the sheet opens its folds, and keeps its slits.
-- The browser keeps each giraffe's moves and best stars. Undo lasts until a reload or a change of giraffe. If two tabs work on the same giraffe, the later one's work is kept.
+- The browser keeps each giraffe's moves and best stars. Tabs that show the same giraffe share one game. Undo lasts until a reload, a change of giraffe, or another tab's move on that giraffe.
 
 ## What's proved
 

@@ -32,6 +32,7 @@ pub live parcel = @attempt.parcel()
 pub live is_perfect = @parcel?.stars.size == tally.Star.all.size
 pub live look = Look.of(@present, @wrapping)
 
+live saved_moves = progress.played_on(@present)
 live aimed_move = if @aimed is some(target) { @tool.move_for(@wrapping, target) } else { none }
 pub live has_aim = @aimed_move is not none
 live aimed_preview = @aimed_move.map(move => Preview.of(@wrapping, move)) else Preview {}
@@ -45,6 +46,13 @@ pub live preview = match @notice {
 }
 
 task resume { open(progress.last_opened()) }
+
+// Another tab may have played on. If this one kept its old game, it would save that over the new.
+task follow_other_tabs {
+  restart on @saved_moves
+
+  if @saved_moves != @attempt.played { open(@present) }
+}
 
 pub fn choose_present(chosen: Present) {
   if chosen == @present { return }

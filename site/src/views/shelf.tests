@@ -60,7 +60,8 @@ test "no star is saved until the last face is covered, and another tab can't tak
   ]
   expect tab.texts(css(".stars")) == stars
 
-  // The later tab's work replaces the parcel.
+  // The other tab has followed, so it has to start over to replace the parcel.
+  other.click("Start over")
   cut_penciled_slits(other)
   tab.reload()
   expect counts(tab) == ["38 of 38", "0", "40", "2 of 4"] and tab.texts(css(".stars")) == stars
@@ -75,6 +76,16 @@ test "a click in a tab that was left open doesn't erase the work done in another
   pick_square(idle, 6, 6)
   tab.reload()
   expect counts(tab) == ["29 of 38", "0", "31", "2 of 4"]
+}
+
+test "play on another giraffe leaves a tab's game alone, even if that couldn't be saved" {
+  (other, tab) = (open_shop(), open_shop())
+  tab.set_storage_full(each(false, true))
+  _ = place_on_ring(tab)
+  tab.set_storage_full(false)
+  choose(other, "The Sleeper")
+  for button in ["Hint", "Do it"] { other.click(button) }
+  expect counts(tab) == ["29 of 38", "0", "31", "0 of 4"] and tab.is_enabled("Undo")
 }
 
 fn counts_of(wrapping: Wrapping) -> List<Text> {
