@@ -1,3 +1,4 @@
+import ./folding { Touch }
 import ./helpers { below, face, fold, lay_out, play, refusal_of, right_of, square }
 import ./presents { Present }
 import ./refusal { Refusal }
@@ -76,4 +77,12 @@ test "pressing a face never asks for a fold that would move the pin" {
   for move in flat.toy.outside.filter_map(bare => for_face(flat, bare)) {
     expect refusal_of(() => after(flat, move)) != :nothing_to_fold
   }
+}
+
+test "a pale square folds, though there is paper on the wood between it and its hinge" {
+  touch = Touch { square: square(5, 5), face: face(2, 4, :south), quarters: 2 }
+  before = play(Present.curious.puzzle().start(), [:place(touch), fold(7, 1, :top)])
+  expect not before.is_on_wood(square(6, 1))
+  folded = after(before, for_square(before, square(6, 1)) else panic("it should fold"))
+  expect folded.poses[square(6, 1)] != before.poses[square(6, 1)]
 }
