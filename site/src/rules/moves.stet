@@ -130,6 +130,13 @@ spec fn can_swing(wrapping: Wrapping, hinge: Step, square: Square) -> Bool {
     and not is_in_flap(sheet, hinge, wrapping.pin)
 }
 
+// Whether paper leaves the wood at this hinge, and could be folded down there.
+spec fn can_fold(wrapping: Wrapping, hinge: Step) -> Bool {
+  not is_loose(wrapping, hinge.from)
+    and is_loose(wrapping, hinge.to())
+    and after(wrapping, :fold(hinge)) succeeds
+}
+
 // What pressing on a square means: a loose one is folded down, and one that lies on the wood is
 // opened out again.
 pub fn for_square(wrapping: Wrapping, square: Square) -> Move? {
@@ -141,6 +148,15 @@ pub fn for_square(wrapping: Wrapping, square: Square) -> Move? {
     some(:unfold(hinge)) => not is_loose(wrapping, square) and can_swing(wrapping, hinge, square)
     some(_) => false
     none => true
+  }
+
+  // A loose square is offered a fold whenever any flap that has it can be folded down.
+  claim every hinge: Step {
+    if is_loose(wrapping, square)
+        and can_swing(wrapping, hinge, square)
+        and can_fold(wrapping, hinge) {
+      result is not none
+    }
   }
 
   if wrapping.is_on_wood(square) {
@@ -158,6 +174,15 @@ pub fn for_face(wrapping: Wrapping, face: Face) -> Move? {
       and not is_loose(wrapping, hinge.from)
       and folding.landing(wrapping, hinge) is some(pose)
       and lies_on(pose, face)
+  }
+
+  claim every hinge: Step {
+    if can_swing(wrapping, hinge, hinge.to())
+        and can_fold(wrapping, hinge)
+        and folding.landing(wrapping, hinge) is some(pose)
+        and lies_on(pose, face) {
+      result is not none
+    }
   }
 
   hinges =
