@@ -51,7 +51,7 @@ These hold for any toy and any sheet. The proofs are about calls that return, an
 - Placing puts the chosen square on the chosen face, print outward.
 - A flap is joined to the rest of the sheet only along the straight line of its crease. Folding or opening it moves nothing outside it, and never the pin. A fold puts the square beyond its hinge on the wood.
 - A placing is accepted if the sheet can lie flat there, untorn and clear of the wood. So is folding or opening a flap of a placed sheet, if the flap can. The paper then lies just so. **Whether paper that has to ride up the wood is accepted, and where it goes, is only tested.**
-- With the Fold tool, what's offered for a square is a crease whose flap has that square, and what's offered for a face is a fold onto that face. Once the sheet is placed, only a tear or the wood can stop either. **That anything is offered is only tested.**
+- With the Fold tool, what's offered for a square is a crease whose flap has that square, and what's offered for a face is a fold onto that face. Once the sheet is placed, only a tear or the wood can stop either. A loose square or a face is always offered a fold if it has one that can be made. **That a square on the wood is offered a crease to open is only tested.**
 
 **The score**
 

@@ -162,7 +162,8 @@ pub fn for_square(wrapping: Wrapping, square: Square) -> Move? {
   if wrapping.is_on_wood(square) {
     :unfold(try last_crease_before(wrapping, square))
   } else {
-    :fold(try nearest_hinge(wrapping, square))
+    // The nearest hinge is offered even if it would tear, to show where a slit is needed.
+    :fold(nearest_hinge(wrapping, square) else try any_hinge_that_folds(wrapping, square))
   }
 }
 
@@ -198,18 +199,15 @@ pub fn is_allowed(wrapping: Wrapping, move: Move) -> Bool {
 
 // The steps at which the paper leaves the wood.
 fn open_hinges(wrapping: Wrapping) -> List<Step> {
-  claim every hinge in result {
-    is_uncut(wrapping.sheet, hinge) and not is_loose(wrapping, hinge.from)
+  claim every hinge: Step {
+    result.has(hinge)
+      == (is_uncut(wrapping.sheet, hinge)
+        and not is_loose(wrapping, hinge.from)
+        and is_loose(wrapping, hinge.to()))
   }
 
-  lying = wrapping.sheet.squares.keys().filter(square => wrapping.is_on_wood(square))
-  prove every square in lying {
-    wrapping.sheet.squares.has(square) and not is_loose(wrapping, square)
-  }
-
-  steps = lying.flat_map(square => wrapping.sheet.steps_from(square))
-  prove every step in steps { lying.has(step.from) and is_uncut(wrapping.sheet, step) }
-  steps.filter(step => not wrapping.is_on_wood(step.to()))
+  wrapping.sheet.steps()
+    .filter(step => wrapping.is_on_wood(step.from) and not wrapping.is_on_wood(step.to()))
 }
 
 // Whether a crease at this hinge would move the square, and leave the pin alone.
@@ -229,6 +227,12 @@ fn nearest_hinge(wrapping: Wrapping, square: Square) -> Step? {
   }
 
   none
+}
+
+// A flap can also reach a square by way of other paper that's on the wood.
+fn any_hinge_that_folds(wrapping: Wrapping, square: Square) -> Step? {
+  open_hinges(wrapping)
+    .first_where(hinge => swings(wrapping, hinge, square) and is_allowed(wrapping, :fold(hinge)))
 }
 
 // The last bend on the way from the pin to a square that has room to be straightened. A way that

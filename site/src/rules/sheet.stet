@@ -124,10 +124,17 @@ pub spec fn is_uncut(sheet: Sheet, step: Step) -> Bool {
 // The steps from a square to those that are still joined to it.
 pub fn Sheet.steps_from(self, from: Square) -> List<Step> {
   claim if @squares.has(from) {
-    every step in result { step.from == from and is_uncut(self, step) }
+    every step: Step { result.has(step) == (step.from == from and is_uncut(self, step)) }
   }
 
   open_steps(@squares, @cuts, from)
+}
+
+// Every joint that isn't cut, crossed in each direction.
+pub fn Sheet.steps(self) -> List<Step> {
+  claim every step: Step { result.has(step) == is_uncut(self, step) }
+
+  @squares.keys().flat_map(square => @steps_from(square))
 }
 
 fn open_steps(squares: Set<Square>, cuts: [Joint], from: Square) -> List<Step> {
