@@ -122,6 +122,21 @@ test "a stroke that's interrupted, or joined by a second finger, cuts nothing" {
   expect counts(tab)[3] == "1 of 4"
 }
 
+test "tape that's refused says what would let it stick" {
+  tab = open_shop()
+  _ = place_on_ring(tab)
+  cut_penciled_slits(tab)
+  for spot in [(2.0, 5.5), (8.0, 7.5)] { stroke(tab, spot, spot) }
+  tab.click("Fold")
+  pick_square(tab, 7, 6)
+  tab.click("Cut")
+
+  // The first is a slit that the fold has pulled apart, and the second is the middle of a long one.
+  (spot, advice) = each(((7.5, 4.0), "Open the fold"), ((3.5, 8.0), "from one end"))
+  stroke(tab, spot, spot)
+  expect counts(tab) == ["25 of 38", "0", "27", "4 of 4"] and says(tab, advice)
+}
+
 test "undo and redo step through moves, and a refusal isn't a step" {
   tab = open_shop()
   expect tab.is_disabled("Undo") and tab.is_disabled("Start over")

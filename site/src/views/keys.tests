@@ -1,5 +1,5 @@
 import test_tabs { css }
-import ../player { counts, open_shop, point_on_mat }
+import ../player { counts, open_shop, point_on_mat, says }
 
 with test_tabs
 
@@ -16,6 +16,13 @@ test "the keyboard can place, cut, fold and undo" {
   expect counts(tab) == ["25 of 38", "0", "27", "1 of 4"]
   tab.press("ctrl+z")
   expect counts(tab) == ["29 of 38", "0", "31", "1 of 4"]
+}
+
+test "Enter with the scissors says which keys cut" {
+  tab = open_shop()
+  tab.click("Cut")
+  tab.press_in(css("#mat"), "enter")
+  expect says(tab, "Shift")
 }
 
 test "Escape or a change of tool drops a stroke" {
