@@ -87,6 +87,13 @@ pub fn after(wrapping: Wrapping, move: Move) -> Wrapping {
         and is_untorn(wrapping.poses, taped.cuts))
   }
 
+  // A player is never sent to slit paper that's slit already, and only a cut is a slit too many.
+  claim if fails Refusal.would_tear(tears) {
+    not tears.is_empty() and every joint in tears { not wrapping.sheet.cuts.has(joint) }
+  }
+
+  claim if fails Refusal.out_of_slits { move is :cut(_) }
+
   match move {
     :hold(pin) => folding.held_clear(wrapping.toy, wrapping.sheet, pin)
     :place(touch) => folding.placed(wrapping, touch)

@@ -124,7 +124,9 @@ pub spec fn is_uncut(sheet: Sheet, step: Step) -> Bool {
 // The steps from a square to those that are still joined to it.
 pub fn Sheet.steps_from(self, from: Square) -> List<Step> {
   claim if @squares.has(from) {
-    every step: Step { result.has(step) == (step.from == from and is_uncut(self, step)) }
+    every step: Step {
+      result.has(step) == (step.from == from and is_uncut(self, step))
+    }
   }
 
   open_steps(@squares, @cuts, from)
