@@ -3,7 +3,7 @@
 A folding puzzle on a 2D canvas. The shop has one oddly cut sheet left, and the present is a giraffe made of cubes. There are five giraffes, each with its own sheet.
 
 1. **Place.** Pick the square and the face that touch first, and turn the sheet.
-2. **Cut.** Drag along the grid of the green mat to slit the paper. Pick a slit to tape it up.
+2. **Cut.** Drag along the grid of the green mat to slit the paper. Pick part of a slit to tape that part up.
 3. **Fold.** Pick a pale flap, on the giraffe or on the mat. Pick it again to open it.
 
 Drag the giraffe to look around it. When no wood shows, the parcel gets a bow and a spin. That earns one star, leaving no flap loose earns another, and keeping the slits to par earns the third. Hint offers a next move, and the ? button lists the keys.
@@ -26,6 +26,7 @@ These are from SPEC.md.
 These were decided here.
 
 - A slit is a straight cut of any length. Each sheet allows two more than its par, which is the number in the shopkeeper's answer, and may not be the fewest possible. No cut may take a piece right off.
+- Tape mends one square's length at a time, where the two sides meet. In the middle of a slit it leaves two.
 - A fold makes one straight crease, and swings the whole flap beyond it, smoothed flat. Paper that would end up inside the wood rides up it instead, at the nearest wood first. If that would tear it, the other orders are tried, and the move is refused only if none works.
 - A flap never includes the pinned square. Picking a square that lies on the wood opens a crease of its own flap, if it has one with room to open.
 - Only where a flap lands matters. It may pass through wood or paper on its way, and it lands on top. Loose flaps may cross each other.
@@ -48,6 +49,7 @@ These hold for any toy and any sheet. The proofs are about calls that return, an
 - No move changes the toy or the slit limit, or adds or removes paper. A refused move changes nothing.
 - Only a cut parts a joint and only tape mends one, each just where it was asked to, and neither moves any paper.
 - A cut is accepted unless it's off the paper, is a slit too many or takes a piece off. Tape is accepted unless it would break a rule in the next section.
+- A tear is only ever reported at joints that are still whole, and only a cut is called a slit too many.
 - Placing puts the chosen square on the chosen face, print outward.
 - A flap is joined to the rest of the sheet only along the straight line of its crease. Folding or opening it moves nothing outside it, and never the pin. A fold puts the square beyond its hinge on the wood.
 - A placing is accepted if the sheet can lie flat there, untorn and clear of the wood. So is folding or opening a flap of a placed sheet, if the flap can. The paper then lies just so. **Whether paper that has to ride up the wood is accepted, and where it goes, is only tested.**

@@ -4,7 +4,7 @@ import ./pose { Bend, Pose, are_level }
 import ./refusal { Refusal }
 import ./sheet { Sheet, Square, Step }
 import ./toy { Toy, is_buried }
-import ./wrapping { Poses, Wrapping }
+import ./wrapping { Poses, Wrapping, are_whole }
 
 // Lays a piece of the sheet out flat from its root. Wherever it runs into wood, the rest of it
 // rides up that wall.
@@ -23,6 +23,7 @@ pub fn laid(
   }
 
   claim succeeds or fails Refusal.would_tear(_) or fails Refusal.wood_in_the_way
+  claim if fails Refusal.would_tear(tears) { are_whole(tears, wrapping.sheet.cuts) }
 
   // If the piece can lie flat without breaking a rule, it does.
   claim every fair: Wrapping {

@@ -7,7 +7,7 @@ import ./pose { lies_on }
 import ./refusal { Refusal }
 import ./sheet { Joint, Square, Step, is_uncut }
 import ./toy { Face }
-import ./wrapping { Wrapping, is_loose, is_untorn }
+import ./wrapping { Wrapping, are_whole, is_loose, is_untorn }
 
 pub type Move =
   | hold(pin: Square)
@@ -88,10 +88,7 @@ pub fn after(wrapping: Wrapping, move: Move) -> Wrapping {
   }
 
   // A player is never sent to slit paper that's slit already, and only a cut is a slit too many.
-  claim if fails Refusal.would_tear(tears) {
-    not tears.is_empty() and every joint in tears { not wrapping.sheet.cuts.has(joint) }
-  }
-
+  claim if fails Refusal.would_tear(tears) { are_whole(tears, wrapping.sheet.cuts) }
   claim if fails Refusal.out_of_slits { move is :cut(_) }
 
   match move {
@@ -100,8 +97,14 @@ pub fn after(wrapping: Wrapping, move: Move) -> Wrapping {
     :fold(hinge) => folding.folded(wrapping, hinge)
     :unfold(hinge) => folding.unfolded(wrapping, hinge)
     :cut(joints) => wrapping.with_sheet(wrapping.sheet.after_cutting(joints))
-    :tape(joint) => wrapping.with_sheet(wrapping.sheet.after_taping(joint))
+    :tape(joint) => with_tape(wrapping, joint)
   }
+}
+
+// Tape has to keep the same rules as any other move, but it breaks them for reasons of its own.
+fn with_tape(wrapping: Wrapping, joint: Joint) -> Wrapping {
+  sheet = wrapping.sheet.after_taping(joint) catch :out_of_slits { fail Refusal.would_split_slit }
+  wrapping.with_sheet(sheet) catch :would_tear(_) { fail Refusal.sides_apart }
 }
 
 // Whether a move leads to `goal` with no need to ride up the wood.

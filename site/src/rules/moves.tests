@@ -27,7 +27,7 @@ test "a fold across another is refused until its corner is slit" {
 
 test "a slit can't be taped while its sides are apart" {
   open = play(napkin_on_a_cube(), [:cut([below(2, 0)]), fold(1, 1, :top), fold(1, 1, :right)])
-  expect refusal_of(() => after(open, :tape(below(2, 0)))) == :would_tear([below(2, 0)])
+  expect refusal_of(() => after(open, :tape(below(2, 0)))) == :sides_apart
 }
 
 test "paper that runs into the neck rides up it" {

@@ -22,6 +22,11 @@ spec fn are_parted(first: Square, a: Pose, second: Square, b: Pose) -> Bool {
     or (second.column == first.column and second.row == first.row + 1 and not meet_end_to_end(a, b))
 }
 
+// Whether there's at least one of these joints, and none of them is slit.
+pub spec fn are_whole(joints: [Joint], cuts: [Joint]) -> Bool {
+  not joints.is_empty() and every joint in joints { not cuts.has(joint) }
+}
+
 pub type Wrapping {
   pub readonly toy: Toy,
   pub readonly sheet: Sheet,
@@ -54,6 +59,8 @@ pub fn Wrapping.new(toy: Toy, sheet: Sheet, take poses: Poses, pin: Square) -> W
     succeeds or fails Refusal.would_tear(_) or fails Refusal.wood_in_the_way
   }
 
+  claim if fails Refusal.would_tear(tears) { are_whole(tears, sheet.cuts) }
+
   is_complete = sheet.squares.all(square => poses.has(square))
     and poses.all((square, _) => sheet.squares.has(square))
   if not is_complete or not poses.has(pin) { fail Refusal.missed }
@@ -69,6 +76,7 @@ pub fn Wrapping.with_sheet(self, sheet: Sheet) -> Wrapping {
 
 fn torn_joints(poses: Poses, cuts: [Joint]) -> List<Joint> {
   claim result.is_empty() == is_untorn(poses, cuts)
+  claim every joint in result { not cuts.has(joint) }
 
   var torn = List<Joint>()
   for first, pose in poses {
