@@ -11,13 +11,14 @@ const ink = "#12302c"
 const highlight = "#ffd21f"
 
 pub fn mark_face(pen: Pen, look: Look, preview: Preview, face: Face) {
-  // The wood is yellow already, so it takes a stronger light than the paper does.
-  if preview.face == face {
-    brush.wash(pen, "rgb(255 240 60 / 0.8)")
-    brush.border(pen, ink, 0.05)
-  }
-
+  if preview.face == face { light_face(pen) }
   if look.penciled_touch?.face == face { paint_target(pen) }
+}
+
+// The wood is yellow already, so a face takes a stronger light than a square does.
+pub fn light_face(pen: Pen) {
+  brush.wash(pen, "rgb(255 240 60 / 0.8)")
+  brush.border(pen, ink, 0.05)
 }
 
 pub fn mark_square(pen: Pen, look: Look, preview: Preview, square: Square) {

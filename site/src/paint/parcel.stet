@@ -53,9 +53,13 @@ fn paint_tile(pen: Pen, tile: Tile, look: Look, anatomy: Anatomy) {
 fn mark_tile(pen: Pen, tile: Tile, look: Look, preview: Preview) {
   match tile.subject {
     :wood(face) => marks.mark_face(pen, look, preview, face)
-    // A finished parcel shows only its stripes, and leaves the marks to the mat.
-    :paper(square) if look.tally.is_wrapped() and look.layers[square] > 0 => {}
-    :paper(square) => marks.mark_square(pen, look, preview, square)
+    :paper(square) => {
+      if preview.face?.center() == look.wrapping.poses[square].center { marks.light_face(pen) }
+
+      // A finished parcel shows only its stripes, and leaves the other marks to the mat.
+      if look.tally.is_wrapped() and look.layers[square] > 0 { return }
+      marks.mark_square(pen, look, preview, square)
+    }
     :ghost => {}
   }
 }

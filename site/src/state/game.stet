@@ -136,7 +136,9 @@ fn save() { progress.save(@attempt) }
 pub fn ask_for_hint() {
   if @is_perfect { return }
   @aimed = none
-  if @puzzle.hint(@wrapping) is some(move) { @notice = :hint(move) }
+  move = @puzzle.hint(@wrapping) else return
+  @notice = :hint(move)
+  if move is :place(touch) { turn_to(touch.face) }
 }
 
 pub fn follow_hint() {
@@ -151,5 +153,10 @@ pub fn find_bare_wood() {
   last = if @notice is :bare_face(face) { bare.find(face) else -1 } else { -1 }
   next = bare.get(last + 1) else bare.first() else return
   @notice = :bare_face(next)
-  motion.glide_to(viewpoint.showing(@wrapping.toy, next, motion.orbit))
+  turn_to(next)
+}
+
+fn turn_to(face: Face) {
+  motion.stop_spinning()
+  motion.glide_to(viewpoint.showing(@wrapping.toy, face, motion.orbit))
 }
