@@ -2,6 +2,7 @@ import ./folding { Touch }
 import ./helpers { below, face, fold, lay_out, play, refusal_of, right_of, square }
 import ./presents { Present }
 import ./refusal { Refusal }
+import ./space { Point }
 
 fn napkin_on_a_cube() -> Wrapping {
   lay_out("#", "###\n###\n###", square(1, 1), face(0, 0, :south))
@@ -85,4 +86,14 @@ test "a pale square folds, though there is paper on the wood between it and its 
   expect not before.is_on_wood(square(6, 1))
   folded = after(before, for_square(before, square(6, 1)) else panic("it should fold"))
   expect folded.poses[square(6, 1)] != before.poses[square(6, 1)]
+}
+
+test "a flap that's hinged in the air takes the second face at its edge, if the first would tear it" {
+  cheek = Face { cube: Point { x: 2, y: 6, z: 1 }, normal: :south }
+  folded = play(Present.grand.puzzle().start(), [
+    :cut([right_of(5, 1), below(6, 1)]),
+    :place(Touch { square: square(6, 1), face: cheek, quarters: 0 }),
+    fold(7, 2, :left),
+  ])
+  expect folded.face_under(square(6, 2)) == Face { cube: Point { x: 2, y: 5, z: 1 }, normal: :east }
 }
