@@ -3,7 +3,7 @@ import json { Json }
 import ./flaps { flap_beyond, is_in_flap }
 import ./folding { Touch }
 import ./laying { have_same_poses, is_smoothed, moves_only }
-import ./pose { lies_on }
+import ./pose { Bend, lies_on }
 import ./refusal { Refusal }
 import ./sheet { Joint, Square, Step, is_uncut }
 import ./toy { Face }
@@ -71,6 +71,13 @@ pub fn after(wrapping: Wrapping, move: Move) -> Wrapping {
     if is_fair(wrapping, move, fair) { succeeds and have_same_poses(result, fair) }
   }
 
+  // A fold isn't refused if there's any face beyond its hinge on which the flap can lie flat.
+  claim every fair: Wrapping {
+    every bend: Bend {
+      if move is :fold(hinge) and folds_flat(wrapping, hinge, bend, fair) { succeeds }
+    }
+  }
+
   // Only a tear or the wood can stop a crease from opening, or a flap from folding off the wood.
   claim if (move is :unfold(hinge) and can_crease(wrapping, hinge))
       or (move is :fold(hinge)
@@ -126,6 +133,18 @@ spec fn is_fair(wrapping: Wrapping, move: Move, goal: Wrapping) -> Bool {
       )
     else => false
   }
+}
+
+spec fn folds_flat(wrapping: Wrapping, hinge: Step, bend: Bend, goal: Wrapping) -> Bool {
+  can_crease(wrapping, hinge)
+    and is_smoothed(
+      wrapping,
+      goal,
+      flap_beyond(wrapping.sheet, hinge),
+      hinge.to(),
+      wrapping.poses[hinge.from].beyond(hinge.side, bend),
+    )
+    and not is_loose(goal, hinge.to())
 }
 
 // A placed sheet can be creased at any uncut joint, unless that would move the pin.

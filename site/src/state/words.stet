@@ -12,7 +12,7 @@ pub table for_refusal(refusal: Refusal) -> Str {
   :out_of_slits     => "That would be one slit too many. Lengthen one that you have, or tape one up."
   :would_fall_apart => "That would cut a piece right off, and this is the shop's last sheet."
   :would_split_slit => "Tape in the middle would leave two slits, which is one too many. Tape it up from one end."
-  :sides_apart => "The two sides of that slit don't meet. Open the fold that parted them first."
+  :sides_apart      => "The two sides of that slit don't meet. Open the fold that parted them first."
   :not_placed       => "Place the sheet against the giraffe first."
   :nothing_to_fold  => "There's no flap to fold there."
   :missed           => "There's no paper there."
@@ -28,7 +28,10 @@ pub table for_hint(move: Move) -> Str {
 // Why a tool has no move to make on a target.
 pub fn for_no_move(tool: Tool, target: Target, wrapping: Wrapping) -> Str {
   // Only the keyboard can pick a whole square with the scissors.
-  if tool == :cut and target is :square(_) { return "Hold Shift and press an arrow to cut or tape that side of the square." }
+  if tool == :cut and target is :square(_) {
+    return "Hold Shift and press an arrow to cut or tape that side of the square."
+  }
+
   if tool == :cut { return "Mind the giraffe! Cut along a line of the paper." }
   if not wrapping.is_placed() { return for_refusal(:not_placed) }
   match target {
@@ -46,8 +49,7 @@ pub fn guidance(tool: Tool, puzzle: Puzzle, wrapping: Wrapping) -> Str {
     :place if puzzle.marks.has(:touch) => "The shop has one sheet left. Pick the blue ring on the giraffe, and the square with the brass pin will touch there first."
     :place =>
       "Pick a square of the sheet for the brass pin, and then the face that it should touch first."
-    :cut if puzzle.marks.has(:slits) =>
-      "Drag along each dashed line on the green mat to slit it. Pick the end of a slit to tape that part up."
+    :cut if puzzle.marks.has(:slits) => "Drag along each dashed line on the green mat to slit it. Pick the end of a slit to tape that part up."
     :cut => "Drag along a grid line on the green mat. A straight slit counts as one, however long. Pick its end to tape that part up."
     :fold => "Pick a pale flap to fold it down, or a folded one to open it. Drag the giraffe to see its other side."
   }
