@@ -2,7 +2,7 @@
 // that.
 import json { Json }
 import ./flaps { flap_beyond }
-import ./laying { laid }
+import ./laying { is_smoothed, laid }
 import ./pose { Bend, Pose, every_edge_leads_to_a_face, lies_on }
 import ./refusal { Refusal }
 import ./sheet { Sheet, Square, Step, is_uncut }
@@ -40,8 +40,36 @@ pub fn placed(wrapping: Wrapping, touch: Touch) -> Wrapping {
 
 // Presses the flap beyond the hinge onto the wood.
 pub fn folded(wrapping: Wrapping, hinge: Step) -> Wrapping {
+  claim every fair: Wrapping {
+    every bend: Bend {
+      if is_uncut(wrapping.sheet, hinge)
+          and not is_loose(wrapping, wrapping.pin)
+          and not flap_beyond(wrapping.sheet, hinge).has(wrapping.pin)
+          and folds_flat(wrapping, hinge, bend, fair) {
+        succeeds
+      }
+    }
+  }
+
   check_hinge(wrapping, hinge)
-  swung(wrapping, hinge, landing(wrapping, hinge) else fail Refusal.nothing_to_fold)
+  first = landing(wrapping, hinge) else fail Refusal.nothing_to_fold
+  swung(wrapping, hinge, first) catch refusal {
+    // A square in the air can be at an edge where two faces meet.
+    for bend in Bend.all {
+      other = wrapping.poses[hinge.from].beyond(hinge.side, bend)
+      if other == first or wrapping.toy.face_at(other.center) is none { continue }
+      return swung(wrapping, hinge, other) catch _ { continue }
+    }
+
+    fail refusal
+  }
+}
+
+// Whether `goal` has the flap lying flat beyond this bend, with its first square on the wood.
+pub spec fn folds_flat(wrapping: Wrapping, hinge: Step, bend: Bend, goal: Wrapping) -> Bool {
+  pose = wrapping.poses[hinge.from].beyond(hinge.side, bend)
+  is_on_toy(wrapping.toy, pose)
+    and is_smoothed(wrapping, goal, flap_beyond(wrapping.sheet, hinge), hinge.to(), pose)
 }
 
 // Straightens the paper at the hinge.

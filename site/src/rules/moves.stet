@@ -1,7 +1,7 @@
 // All that a player can do to the paper.
 import json { Json }
 import ./flaps { flap_beyond, is_in_flap }
-import ./folding { Touch }
+import ./folding { Touch, folds_flat }
 import ./laying { have_same_poses, is_smoothed, moves_only }
 import ./pose { Bend, lies_on }
 import ./refusal { Refusal }
@@ -74,7 +74,11 @@ pub fn after(wrapping: Wrapping, move: Move) -> Wrapping {
   // A fold isn't refused if there's any face beyond its hinge on which the flap can lie flat.
   claim every fair: Wrapping {
     every bend: Bend {
-      if move is :fold(hinge) and folds_flat(wrapping, hinge, bend, fair) { succeeds }
+      if move is :fold(hinge)
+          and can_crease(wrapping, hinge)
+          and folds_flat(wrapping, hinge, bend, fair) {
+        succeeds
+      }
     }
   }
 
@@ -133,18 +137,6 @@ spec fn is_fair(wrapping: Wrapping, move: Move, goal: Wrapping) -> Bool {
       )
     else => false
   }
-}
-
-spec fn folds_flat(wrapping: Wrapping, hinge: Step, bend: Bend, goal: Wrapping) -> Bool {
-  can_crease(wrapping, hinge)
-    and is_smoothed(
-      wrapping,
-      goal,
-      flap_beyond(wrapping.sheet, hinge),
-      hinge.to(),
-      wrapping.poses[hinge.from].beyond(hinge.side, bend),
-    )
-    and not is_loose(goal, hinge.to())
 }
 
 // A placed sheet can be creased at any uncut joint, unless that would move the pin.
