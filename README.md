@@ -15,6 +15,16 @@ It's written in Stet, whose pages are experimental. It has been tried only in Ch
     stet test --thorough --scripts    # the page tests need Chromium
     stet release                      # writes the site to site/dist
 
+## Open questions
+
+SPEC.md doesn't settle these. Each says what the game does today.
+
+- **Should paper block paper?** It doesn't, so a square can be opened from under another, as on the finished Calf. Checking each swing would be truer to real paper, but harder, and could stop saved games from replaying.
+- **Should one pick tape a whole slit?** It tapes one square's length, so a slit can be shortened, but a pick in the middle adds one to the count.
+- **Should a pick pass over a fold that would tear?** It takes the nearest hinge and shows the tear, even if one farther off would work. The other fold is made by picking a square next to its hinge.
+- **Should Start over ask first?** It doesn't, and once Undo has gone, so has the old parcel. Its stars stay.
+- **Should a damaged save keep what it can?** If any of it can't be read, all five giraffes start afresh with no stars, and no message says why.
+
 ## The rules
 
 These are from SPEC.md.
@@ -53,14 +63,15 @@ These hold for any toy and any sheet. The proofs are about calls that return, an
 - Placing puts the chosen square on the chosen face, print outward.
 - A flap is joined to the rest of the sheet only along the straight line of its crease. Folding or opening it moves nothing outside it, and never the pin. A fold puts the square beyond its hinge on the wood.
 - A placing is accepted if the sheet can lie flat there, untorn and clear of the wood. So is folding or opening a flap of a placed sheet, if the flap can. The paper then lies just so. **Whether paper that has to ride up the wood is accepted, and where it goes, is only tested.**
-- With the Fold tool, what's offered for a square is a crease whose flap has that square, and what's offered for a face is a fold onto that face. Once the sheet is placed, only a tear or the wood can stop either. A loose square or a face is always offered a fold if it has one that can be made. **That a square on the wood is offered a crease to open is only tested.**
+- With the Fold tool, what's offered for a square is a crease whose flap has that square, and what's offered for a face is a fold aimed at that face. Once the sheet is placed, only a tear or the wood can stop either.
+- If a loose square or a face has a fold that can be made, it's offered a fold. **That may be another one, which is then refused. That a square on the wood is offered a crease to open is only tested.**
 
 **The score**
 
 - A toy's outside faces are exactly those with no cube against them. The bare ones are those with no square on them, the doubled ones have two or more, and the loose squares are those on no face.
-- The first star is earned exactly when no face is bare. The second also needs no loose square, and the third no more slits than that giraffe's par.
+- The first star is earned exactly when no face is bare. Once it is, having no loose square earns one more, and having no more slits than that giraffe's par earns another. Neither of those needs the other.
 - The "Wrapped!" tag is drawn from a `Parcel`, which a game has exactly when every face of its giraffe is covered, and which holds just the stars earned. **No claim can say what a view draws, so that the page shows the tag for the game in play is only tested.**
-- Recording a game keeps the greater of that giraffe's best stars and those just earned, and leaves the other giraffes alone. So it never loses a star, or adds one while wood shows. The compiler checks that only `progress.save` writes to storage. **That its one line records the game in play is only tested,** and stars that are read back from storage are trusted.
+- Recording a game keeps the greater of that giraffe's best stars and those just earned, and leaves the other giraffes alone. So it never loses a star, or adds one while wood shows. **It replaces that giraffe's saved moves, and that no tab saves an old game over a newer one is only tested.** The compiler checks that only `progress.save` writes to storage. **That its one line records the game in play is only tested,** and stars that are read back from storage are trusted.
 
 ## What's checked on every move
 
@@ -75,7 +86,7 @@ The code proposes a result, and the move is refused unless these hold. What's pr
 - Random play is compared with a plain model, in rules/model.tests. Each placing, fold, opening, cut and taping has to be refused exactly when the model refuses it, and otherwise leave the paper in a way that the model allows. A pick may offer nothing only if the model has no move for it.
 - Which way the sheet is turned, that it hangs clear when it's lifted, and that each tool asks for the right move.
 - That every giraffe can be wrapped for three stars, that its limit is two more than its par, and that hints finish the job after random play.
-- The drawing, the pointer, touch, the keys, undo and saving, and that a flap lands on top. Page tests play in Chromium, and read back the figures, the tag, the saved stars and some pixels of both canvases.
+- The drawing, the pointer, touch, the keys, undo and saving, that a saved game comes back as it was left, and that a flap lands on top. Page tests play in Chromium, and read back the figures, the tag, the saved stars and some pixels of both canvases.
 
 ## The code
 
