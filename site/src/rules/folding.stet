@@ -55,7 +55,14 @@ pub fn folded(wrapping: Wrapping, hinge: Step) -> Wrapping {
   first = landing(wrapping, hinge) else fail Refusal.nothing_to_fold
   swung(wrapping, hinge, first) catch refusal {
     // A square in the air can be at an edge where two faces meet.
-    for bend in Bend.all {
+    for at, bend in Bend.all {
+      invariant every fair: Wrapping {
+        every tried in Bend.all[..at] {
+          flap_beyond(wrapping.sheet, hinge).has(wrapping.pin)
+            or not folds_flat(wrapping, hinge, tried, fair)
+        }
+      }
+
       other = wrapping.poses[hinge.from].beyond(hinge.side, bend)
       if other == first or wrapping.toy.face_at(other.center) is none { continue }
       return swung(wrapping, hinge, other) catch _ { continue }
