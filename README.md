@@ -1,6 +1,6 @@
 # Gift Wrap a Giraffe
 
-A folding puzzle on a 2D canvas. The shop has one oddly cut sheet left, and the present is a giraffe made of cubes. There are five giraffes, each with its own sheet.
+A folding puzzle on a 2D canvas. The shop has one oddly cut sheet left, and the present is a giraffe made of cubes. There are five giraffes, each with its own sheet, and 600 walk-in orders.
 
 1. **Place.** Pick the square and the face that touch first, and turn the sheet.
 2. **Cut.** Drag along the grid of the green mat to slit the paper. Pick part of a slit to tape that part up.
@@ -15,16 +15,6 @@ It's written in Stet, whose pages are experimental. It has been tried only in Ch
     stet test --thorough --scripts    # the page tests need Chromium
     stet release                      # writes the site to site/dist
 
-## Open questions
-
-SPEC.md doesn't settle these. Each says what the game does today.
-
-- **Should paper block paper?** It doesn't, so a square can be opened from under another, as on the finished Calf. Checking each swing would be truer to real paper, but harder, and could stop saved games from replaying.
-- **Should one pick tape a whole slit?** It tapes one square's length, so a slit can be shortened, but a pick in the middle adds one to the count.
-- **Should a pick pass over a fold that would tear?** It takes the nearest hinge and shows the tear, even if one farther off would work. The other fold is made by picking a square next to its hinge.
-- **Should Start over ask first?** It doesn't, and once Undo has gone, so has the old parcel. Its stars stay.
-- **Should a damaged save keep what it can?** If any of it can't be read, all five giraffes start afresh with no stars, and no message says why.
-
 ## The rules
 
 These are from SPEC.md.
@@ -33,16 +23,47 @@ These are from SPEC.md.
 - Squares stay joined unless a slit was cut, and a fold that would tear the sheet is refused.
 - The present is wrapped only when every outside face has at least one layer. That includes the soles of its feet.
 
+These are the owner's too.
+
+- Paper doesn't block paper, so a square can be opened from under another.
+- Tape mends one square's length at a time, where the two sides meet. In the middle of a slit it leaves two.
+- A pick takes the nearest hinge, and shows its tear even if one farther off would work. The other fold is made by picking a square next to its hinge.
+- Start over doesn't ask first. The stars stay.
+- Paper that lies print inward counts as cover.
+
 These were decided here.
 
 - A slit is a straight cut of any length. Each sheet allows two more than its par, which is the number in the shopkeeper's answer, and may not be the fewest possible. No cut may take a piece right off.
-- Tape mends one square's length at a time, where the two sides meet. In the middle of a slit it leaves two.
 - A fold makes one straight crease, and swings the whole flap beyond it, smoothed flat. Paper that would end up inside the wood rides up it instead, at the nearest wood first. If that would tear it, the other orders are tried, and the move is refused only if none works.
 - A flap never includes the pinned square. Picking a square that lies on the wood opens a crease of its own flap, if it has one with room to open.
 - Only where a flap lands matters. It may pass through wood or paper on its way, and it lands on top. Loose flaps may cross each other.
 - The horns and the tail are decoration, and lie flat under the paper.
 - Moving the sheet opens its folds, and keeps its slits.
-- The browser keeps each giraffe's moves and best stars. Tabs that show the same giraffe share one game. Undo lasts until a reload, a change of giraffe, or another tab's move on that giraffe.
+
+### Walk-ins
+
+The sixth place on the shelf has three grades of order, each numbered 1 to 200. Grade and number settle an order's giraffe, sheet, print and answer.
+
+| Grade | Cubes | Par | Penciled in |
+|-|-|-|-|
+| Easy | 6 to 9 | 1 or 2 | The first touch. Picking its ring lays the sheet the right way round. |
+| Medium | 10 to 14 | 2 to 4 | The first touch, but not its turn |
+| Hard | 15 to 22 | 4 to 8 | Only the slits |
+
+- Each grade has at least ten shapes, and consecutive numbers differ in shape. Only Hard has cubes enough for four legs.
+- A sheet has 2 to 6 more squares than its toy has outside faces. It fits in 16 by 16, and fills at least two fifths of the rectangle around it. No two orders have the same sheet, even turned.
+- Every order can be wrapped for three stars by moves that the page offers, and Hint leads there from any position. The shopkeeper's parcel parts the paper along each of his slits.
+- On Easy, a pick that brings the ringed square to the ringed face lays the sheet the right way round, however it was turned before. On Medium, the sheet always needs turning from upright.
+- Walk-ins opens the order last opened, at first Easy 1, and a grade opens its own last order, at first number 1. A move counts as opening its order, which matters only with several tabs.
+- A typed number is opened by Enter or Open. Anything but a whole number from 1 to 200, in digits, gets a message and leaves the game as it was.
+- "Next customer" opens the next higher number in the grade that has no star, going round from 200 to 1. If every other has a star, it opens the next number.
+
+### What's kept
+
+- The browser keeps every giraffe's and order's best stars for good. No play loses a star, and no moves or stars are credited to another giraffe or order.
+- It keeps the moves of the five giraffes, and of the ten orders whose parcels changed most recently. Undo and Start over are changes. Looking at an order isn't one, and nor is a pick that changes nothing. Any other order opens untouched.
+- Tabs that show the same giraffe or order share one game. Undo lasts until a reload, a change of giraffe or order, another tab's move in that game, or the order's being pushed out of the ten.
+- A damaged save keeps what it can. An unreadable move costs that game's moves, and no stars. A move that can be read but is refused costs the moves from there on. Stars outside 0 to 3 count as none. The page says when something was lost, until that's dismissed.
 
 ## What's proved
 
