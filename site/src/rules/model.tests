@@ -72,6 +72,11 @@ fn edge(patch: Patch, own: Square, other: Square) -> (Point, Point) {
   (patch.at(max(columns, 0), max(rows, 0)), patch.at(1 + min(columns, 0), 1 + min(rows, 0)))
 }
 
+pub fn Model.is_parted(self, joint: Joint) -> Bool {
+  Joint { first, second } = joint
+  edge(@paper[first], first, second) != edge(@paper[second], second, first)
+}
+
 fn Model.is_torn(self, paper: Paper) -> Bool {
   paper.any((a, patch) => @joined_to(a).any(b => edge(patch, a, b) != edge(paper[b], b, a)))
 }

@@ -38,17 +38,18 @@ pub fn Puzzle.start(self) -> Wrapping {
 
 // The parcel as the shopkeeper would finish it.
 pub fn Puzzle.solved(self) -> Wrapping {
-  {
-    var wrapping = moves.after(@start(), :place(@touch))
-    for slit in @slits { wrapping = moves.after(wrapping, :cut(slit)) }
-    for step in wrapping.sheet.walk(wrapping.pin, _ => true) {
-      if not wrapping.is_on_wood(step.to()) { wrapping = moves.after(wrapping, :fold(step)) }
-    }
+  @answer() catch _ { panic("a puzzle's own answer was refused") }
+}
 
-    wrapping
-  } catch _ {
-    panic("a puzzle's own answer was refused")
+// Plays the shopkeeper's moves, and fails if one is refused.
+pub fn Puzzle.answer(self) -> Wrapping {
+  var wrapping = moves.after(@start(), :place(@touch))
+  for slit in @slits { wrapping = moves.after(wrapping, :cut(slit)) }
+  for step in wrapping.sheet.walk(wrapping.pin, _ => true) {
+    if not wrapping.is_on_wood(step.to()) { wrapping = moves.after(wrapping, :fold(step)) }
   }
+
+  wrapping
 }
 
 // A move toward the shopkeeper's parcel, or none if this is it. The hint builds on the player's
