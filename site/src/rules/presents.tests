@@ -1,10 +1,12 @@
 import random
 import ./model { Model }
 import ./moves { Move }
+import ./orders { Order }
 import ./pose { Pose }
 import ./sheet { Side, Step }
 import ./space { Direction }
 import ./tally { Tally }
+import ./walk_ins { puzzle_for }
 import ./wrapping { Wrapping }
 
 // A chain of n cubes has 4n + 2 faces. The showpiece's body has 30, and each other cube adds 4.
@@ -69,6 +71,20 @@ test "any play keeps the rules, and hints finish it" (present: Present, whims: L
 // Generated whims move the sheet so often that they seldom pile up folds.
 test "so does a long game of folds and snips" (present: Present, seed: u32) {
   set_time_limit(5m)
+  check_play(present.puzzle(), long_game(seed))
+}
+
+test "so does any play on an order" (order: Order, whims: List<Whim>) {
+  set_time_limit(5m)
+  check_play(puzzle_for(order), whims)
+}
+
+test "so does a long game on an order" (order: Order, seed: u32) {
+  set_time_limit(5m)
+  check_play(puzzle_for(order), long_game(seed))
+}
+
+fn long_game(seed: u32) -> List<Whim> {
   var dice = random.new(seed), whims: List<Whim> = [:hint]
   for _ in 0..30 {
     (a, b, c) = (u8(dice.below(256)), u8(dice.below(256)), u8(dice.below(4)))
@@ -80,7 +96,7 @@ test "so does a long game of folds and snips" (present: Present, seed: u32) {
     })
   }
 
-  check_play(present.puzzle(), whims)
+  whims
 }
 
 // Each move has to be refused if the model refuses it, and otherwise to do as the model does.
@@ -119,6 +135,7 @@ fn check_play(puzzle: Puzzle, whims: [Whim]) {
   }
 
   expect puzzle.hint(wrapping) is none and Tally.of(wrapping).is_wrapped()
+  expect tally.stars_for(wrapping, puzzle.par()).size == 3
 }
 
 // A plain model, which knows a square and a face only by their four corners.

@@ -54,8 +54,9 @@ pub fn Puzzle.answer(self) -> Wrapping {
 
 // A move toward the shopkeeper's parcel, or none if this is it. The hint builds on the player's
 // work where it can, and otherwise lays the sheet out afresh.
-pub fn Puzzle.hint(self, wrapping: Wrapping) -> Move? {
-  goal = @solved()
+pub fn Puzzle.hint(self, wrapping: Wrapping) -> Move? { @hint_toward(@solved(), wrapping) }
+
+fn Puzzle.hint_toward(self, goal: Wrapping, wrapping: Wrapping) -> Move? {
   if wrapping.poses == goal.poses and wrapping.sheet.slit_count() <= @par() { return none }
   if wrapping.poses[wrapping.pin] != goal.poses[wrapping.pin] { return :place(@touch) }
   @moves_toward(goal, wrapping).first_where(move => moves.is_allowed(wrapping, move))
