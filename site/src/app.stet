@@ -7,7 +7,7 @@ import ./views/keys
 import ./views/shelf { Shelf }
 
 // Nothing else on the page writes to storage, so every saved star comes by way of `record`.
-claim never uses Storage.set except [progress.save]
+claim never uses Storage.set except [progress.save, progress.visit]
 
 view Page() {
   <main class="shop light" on.keydown={keys.press(event)}>

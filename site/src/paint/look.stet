@@ -1,6 +1,7 @@
 // What the painters need to know about the game, worked out once for each move.
 import ../rules/folding { Touch }
-import ../rules/presents { Present }
+import ../rules/jobs { Job }
+import ../rules/puzzle { Puzzle }
 import ../rules/sheet { Joint, Square }
 import ../rules/tally { Tally, layers_on }
 import ../rules/wrapping { Wrapping }
@@ -16,13 +17,12 @@ pub data Look {
   penciled_slits: List<Joint>,
 }
 
-pub fn Look.of(present: Present, wrapping: Wrapping) -> Look {
-  puzzle = present.puzzle()
+pub fn Look.of(job: Job, puzzle: Puzzle, wrapping: Wrapping) -> Look {
   Look {
     wrapping,
     tally: Tally.of(wrapping),
     layers: Map.of(wrapping.poses.keys(), square => (square, layers_at(wrapping, square))),
-    print: print_for(present),
+    print: print_for(job),
     penciled_touch: if puzzle.marks.has(:touch) { puzzle.touch } else { none },
     penciled_slits: if puzzle.marks.has(:slits) { puzzle.slits.flat_map(slit => slit) } else { [] },
   }

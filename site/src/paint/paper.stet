@@ -1,5 +1,6 @@
 // Paints one square of the sheet.
 import browser
+import ../rules/jobs { Job }
 import ../rules/presents { Present }
 import ../rules/sheet { Square }
 import ../scene/tiles { Tile }
@@ -10,7 +11,15 @@ const cream = "#fff8ec"
 
 pub data Print { broad: Literal, narrow: Literal }
 
-pub table print_for(present: Present) -> Print {
+// The walk-ins take turns with the five giraffes' prints.
+pub fn print_for(job: Job) -> Print {
+  match job {
+    :present(present) => print_of(present)
+    :order(order) => print_of(Present.all[(order.number + Int(order.grade)) % Present.all.size])
+  }
+}
+
+table print_of(present: Present) -> Print {
   :calf    => Print { broad: "#d9304a", narrow: "#178a7a" }
   :sleepy  => Print { broad: "#3d4fb5", narrow: "#f078a0" }
   :curious => Print { broad: "#8a3fb0", narrow: "#35b0c8" }

@@ -1,25 +1,29 @@
 // A wrapping with the moves that led to it. Only moves are saved, and they're replayed through the
 // rules, so a saved game can't hold anything that a player couldn't have made.
+import ./jobs { Job }
 import ./moves { Move }
-import ./presents { Present }
+import ./puzzle { Puzzle }
 import ./tally { Star, earns, hides_all_wood, stars_for }
 import ./wrapping { Wrapping }
 
 pub type Attempt {
-  pub readonly present: Present,
+  pub readonly job: Job,
+  pub readonly puzzle: Puzzle,
   pub readonly wrapping: Wrapping,
   pub readonly played: List<Move>,
 }
-  // It has that present's own toy, paper and slit limit.
-  claim identical(@wrapping.toy, @present.puzzle().toy)
-    and identical(@wrapping.sheet.squares, @present.puzzle().sheet.squares)
-    and @wrapping.sheet.slit_limit == @present.puzzle().sheet.slit_limit
+  // It has that job's own puzzle, and its toy, paper and slit limit.
+  claim identical(@puzzle, @job.puzzle())
+  claim identical(@wrapping.toy, @puzzle.toy)
+    and identical(@wrapping.sheet.squares, @puzzle.sheet.squares)
+    and @wrapping.sheet.slit_limit == @puzzle.sheet.slit_limit
 
 // Stops at the first move that's refused.
-pub fn Attempt.replay(present: Present, played: [Move]) -> Attempt {
-  claim result.present == present
+pub fn Attempt.replay(job: Job, played: [Move]) -> Attempt {
+  claim result.job == job
 
-  var attempt = Attempt { present, wrapping: present.puzzle().start(), played: [] }
+  puzzle = job.puzzle()
+  var attempt = Attempt { job, puzzle, wrapping: puzzle.start(), played: [] }
   for move in played {
     attempt.play(move) catch _ { break }
   }
@@ -34,7 +38,7 @@ pub fn Attempt.play(edit self, move: Move) {
   claim if succeeds {
     identical(@wrapping, moves.after(old @wrapping, move))
       and @played == old @played + [move]
-      and @present == old @present
+      and @job == old @job
   }
 
   @wrapping = moves.after(@wrapping, move)
@@ -44,11 +48,11 @@ pub fn Attempt.play(edit self, move: Move) {
 pub fn Attempt.stars(self) -> List<Star> {
   claim result == earned_by(self)
 
-  stars_for(@wrapping, @present.puzzle().par())
+  stars_for(@wrapping, @puzzle.par())
 }
 
 pub spec fn earned_by(attempt: Attempt) -> [Star] {
-  Star.all.filter(star => earns(attempt.wrapping, attempt.present.puzzle().slits.size, star))
+  Star.all.filter(star => earns(attempt.wrapping, attempt.puzzle.slits.size, star))
 }
 
 // A finished present. The gift tag is drawn from one of these, which only this file can make.

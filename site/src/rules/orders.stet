@@ -1,4 +1,5 @@
 // The walk-in orders. Grade and number settle everything about one.
+import json { Json }
 import ./figures { Figure }
 
 pub const last_number = 200
@@ -11,6 +12,8 @@ pub table Grade | title: Str {
   hard          | "Hard"
 }
 
+Grade is Json
+
 pub fn Grade.figures(self) -> [Figure] {
   match self {
     :easy => figures.small
@@ -20,6 +23,7 @@ pub fn Grade.figures(self) -> [Figure] {
 }
 
 pub data Order { grade: Grade, number: Number }
+Order is Json
 
 pub fn Grade.orders(self) -> List<Order> {
   List.filled_by(last_number, i => Order { grade: self, number: i + 1 })

@@ -2,8 +2,8 @@
 import extra/undo
 import ../paint/look { Look }
 import ../rules/attempt { Attempt }
+import ../rules/jobs { Job }
 import ../rules/moves { Move }
-import ../rules/presents { Present }
 import ../rules/sheet { Joint }
 import ../rules/tally
 import ../rules/tools { Preview, Target, Tool }
@@ -19,20 +19,20 @@ pub type Notice = quiet | refused(reason: Text, tears: List<Joint>) | hint(Move)
 pub var tool = Tool.place
 pub var notice = Notice.quiet
 var aimed: Target? = none
-var attempt = Attempt.replay(:calf, [])
+var attempt = Attempt.replay(:present(:calf), [])
 var history = undo.History<Attempt>.new()
 
-pub live present = @attempt.present
-pub live puzzle = @present.puzzle()
+pub live job = @attempt.job
+pub live puzzle = @attempt.puzzle
 pub live wrapping = @attempt.wrapping
 pub live can_undo = @history.can_undo()
 pub live can_redo = @history.can_redo()
 pub live is_untouched = @wrapping == @puzzle.start()
 pub live parcel = @attempt.parcel()
 pub live is_perfect = @parcel?.stars.size == tally.Star.all.size
-pub live look = Look.of(@present, @wrapping)
+pub live look = Look.of(@job, @puzzle, @wrapping)
 
-live saved_moves = progress.played_on(@present)
+live saved_moves = progress.played_on(@job)
 live aimed_move = if @aimed is some(target) { @tool.move_for(@wrapping, target) } else { none }
 pub live has_aim = @aimed_move is not none
 live aimed_preview = @aimed_move.map(move => Preview.of(@wrapping, move)) else Preview {}
@@ -47,20 +47,21 @@ pub live preview = match @notice {
 
 task resume { open(progress.last_opened()) }
 
-// Another tab may have played on. If this one kept its old game, it would save that over the new.
+// Another tab may have played on, or pushed this order out of those that keep their moves. If this
+// one kept its old game, it would save that over the new.
 task follow_other_tabs {
   restart on @saved_moves
 
-  if @saved_moves != @attempt.played { open(@present) }
+  if @saved_moves != @attempt.played { open(@job) }
 }
 
-pub fn choose_present(chosen: Present) {
-  if chosen == @present { return }
+pub fn choose(chosen: Job) {
+  if chosen == @job { return }
   open(chosen)
-  save()
+  progress.visit(chosen)
 }
 
-fn open(chosen: Present) {
+fn open(chosen: Job) {
   motion.reset()
   @history.clear()
   @notice = :quiet
@@ -103,7 +104,7 @@ pub fn make(move: Move) {
 }
 
 pub fn start_over() {
-  go_to(Attempt.replay(@present, []))
+  go_to(Attempt.replay(@job, []))
   @tool = :place
 }
 

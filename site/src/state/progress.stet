@@ -2,46 +2,147 @@
 import json { Json }
 import storage
 import ../rules/attempt { Attempt, earned_by }
+import ../rules/jobs { Job }
 import ../rules/moves { Move }
+import ../rules/orders { Grade, Order }
 import ../rules/presents { Present }
 import ../rules/tally { hides_all_wood }
 
+// Only this many orders keep their moves.
+const orders_kept = 10
+
 data Work { played: List<Move> = [], best_stars: Int = 0 }
-data Progress { current: Present = :calf, work: Map<Text, Work> = Map() }
+
+// A page from before there were walk-ins can still read this, and keeps all of `work` as it saves.
+data Progress {
+  current: Present = :calf,
+  work: Map<Text, Work> = Map(),
+  is_on_walk_ins: Bool = false,
+  opened: List<Order> = [],   // This has each grade's last opened order, and the latest is last.
+  changed: List<Order> = [],  // These orders keep their moves, and the latest to change is last.
+}
+
 Work is Json
 Progress is Json
 
 live saved = storage.slot("progress", Progress {})
 
-pub fn last_opened() -> Present { @saved.value.current }
-pub fn played_on(present: Present) -> List<Move> { @saved.value.work_on(present).played }
-pub fn best_stars(present: Present) -> Int { @saved.value.work_on(present).best_stars }
+pub fn last_opened() -> Job { @saved.value.last_opened() }
+pub fn played_on(job: Job) -> List<Move> { @saved.value.work_on(job).played }
+pub fn best_stars(job: Job) -> Int { @saved.value.work_on(job).best_stars }
 
+pub fn visit(job: Job) { @saved.change(it => it.open(job)) }
 pub fn save(attempt: Attempt) { @saved.change(it => it.record(attempt)) }
 
-fn Progress.work_on(self, present: Present) -> Work { @work.get(present.name) else Work {} }
+fn key_of(job: Job) -> Text {
+  match job {
+    :present(present) => present.name
+    :order(order) => "{order.grade.name}-{order.number}"
+  }
+}
+
+fn Progress.work_on(self, job: Job) -> Work { @work.get(key_of(job)) else Work {} }
+
+fn Progress.last_opened(self) -> Job {
+  if @is_on_walk_ins { :order(@last_order()) } else { :present(@current) }
+}
+
+fn Progress.last_order(self) -> Order { @opened.last() else Order { grade: :easy, number: 1 } }
+
+fn Progress.last_in(self, grade: Grade) -> Order {
+  @opened.last_where(order => order.grade == grade) else Order { grade, number: 1 }
+}
+
+fn Progress.open(edit self, job: Job) {
+  claim @last_opened() == job
+  claim every grade: Grade {
+    @last_in(grade)
+      == if job is :order(order) and order.grade == grade {
+        order
+      } else {
+        (old self).last_in(grade)
+      }
+  }
+
+  claim if job is :present(_) { @last_order() == (old self).last_order() }
+
+  // Looking costs no moves or stars, and brings no order nearer to losing its moves.
+  claim identical(@work, old @work) and @changed == old @changed
+
+  @is_on_walk_ins = job is :order(_)
+  match job {
+    :present(present) => @current = present
+    :order(order) => @opened = @opened.filter(other => other.grade != order.grade) + [order]
+  }
+}
 
 fn Progress.record(edit self, attempt: Attempt) {
-  spec best = old @work_on(attempt.present).best_stars
-  claim @work_on(attempt.present).best_stars == max(best, earned_by(attempt).size)
-  claim @current == attempt.present and @work_on(attempt.present).played == attempt.played
-  claim every other: Present {
-    other == attempt.present or @work_on(other) == (old self).work_on(other)
-  }
+  spec had = old @work_on(attempt.job)
+  claim @work_on(attempt.job).best_stars == max(had.best_stars, earned_by(attempt).size)
+  claim @last_opened() == attempt.job and @work_on(attempt.job).played == attempt.played
+  claim every other: Job { other == attempt.job or is_left_alone(old self, self, other) }
+
+  claim @changed
+    == if attempt.job is :order(order) and attempt.played != had.played {
+      with_latest(old @changed, order)
+    } else {
+      old @changed
+    }
+
+  claim if keeps_only_changed(old self) { keeps_only_changed(self) }
 
   // No star is ever lost, and none is gained while any of that present's wood shows.
   claim is_fairly_kept(old self, self, attempt)
 
-  @current = attempt.present
-  edit work = @work.get_or_insert(attempt.present.name, Work {})
+  @open(attempt.job)
+  if attempt.job is :order(order) and attempt.played != @work_on(attempt.job).played {
+    @note_change(order)
+  }
+
+  edit work = @work.get_or_insert(key_of(attempt.job), Work {})
   work.played = attempt.played
   work.best_stars = max(work.best_stars, attempt.stars().size)
 }
 
+fn Progress.note_change(edit self, order: Order) {
+  claim @changed == with_latest(old @changed, order)
+  claim identical(self, Progress { ..old self, work: @work, changed: @changed })
+  claim every job: Job { is_left_alone(old self, self, job) }
+
+  before = copy @changed
+  others = before.filter(other => other != order)
+  @changed = others[max(others.size - (orders_kept - 1), 0)..] + [order]
+  for other in before {
+    if not @changed.has(other) and edit @work.get(key_of(:order(other))) is some(work) {
+      work.played = []
+    }
+  }
+}
+
+// The last ten different orders to change, once this one has.
+spec fn with_latest(changed: [Order], order: Order) -> [Order] {
+  all = changed.filter(other => other != order) + [order]
+  all[max(all.size - 10, 0)..]
+}
+
+// A job's stars are as they were. So are its moves, unless it's an order that was pushed out.
+spec fn is_left_alone(before: Progress, after: Progress, job: Job) -> Bool {
+  (had, has) = (before.work_on(job), after.work_on(job))
+  is_pushed_out =
+    job is :order(order) and before.changed.has(order) and not after.changed.has(order)
+  has.best_stars == had.best_stars
+    and if is_pushed_out { has.played.is_empty() } else { has.played == had.played }
+}
+
+spec fn keeps_only_changed(progress: Progress) -> Bool {
+  progress.changed.size <= 10 and every order: Order {
+    progress.changed.has(order) or progress.work_on(:order(order)).played.is_empty()
+  }
+}
+
 spec fn is_fairly_kept(before: Progress, after: Progress, attempt: Attempt) -> Bool {
-  every present: Present {
-    (had, has) = (before.work_on(present).best_stars, after.work_on(present).best_stars)
-    has >= had
-      and (has <= max(had, 0) or (present == attempt.present and hides_all_wood(attempt.wrapping)))
+  every job: Job {
+    (had, has) = (before.work_on(job).best_stars, after.work_on(job).best_stars)
+    has >= had and (has <= max(had, 0) or (job == attempt.job and hides_all_wood(attempt.wrapping)))
   }
 }

@@ -7,7 +7,7 @@ import ./mat { Mat }
 pub view Bench() {
   <section class="bench" aria-label="Workbench">
     <hgroup>
-      <h2>{game.present.title}</h2>
+      <h2>{game.job.title()}</h2>
       <p>{game.puzzle.blurb}</p>
     </hgroup>
     <div class="tools" role="group" aria-label="Tool">

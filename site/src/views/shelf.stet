@@ -1,5 +1,6 @@
 // The row of giraffes to choose from, with the best stars that each has earned.
 import widgets/tabs
+import ../rules/jobs { Job }
 import ../rules/presents { Present }
 import ../rules/tally { Star }
 import ../state/game
@@ -10,16 +11,18 @@ pub view Shelf() {
     id="shelf"
     class="shelf"
     aria-label="Presents"
-    items={Present.all}
-    selected={game.present}
-    on.select={game.choose_present(value)}
+    items={Present.all.map(present => Job.present(present))}
+    selected={game.job}
+    on.select={game.choose(value)}
   >
-    view label(present) { <Label present={present}/> }
+    view label(job) {
+      if job is :present(present) { <Label present={present}/> }
+    }
   </tabs.Tabs>
 }
 
 view Label(present: Present) {
-  best = progress.best_stars(present)
+  best = progress.best_stars(:present(present))
 
   <svg viewBox="0 -6 5 7" aria-hidden="true">
     for i, cube in present.puzzle().toy.cubes key i {
