@@ -45,10 +45,21 @@ body { background: var(--cream) }
 
 .shelf [aria-selected="true"] { background: #d5ebe4 }
 .shelf svg { grid-row: span 2; width: 25px; height: 35px; fill: #d9962b; shape-rendering: crispEdges }
-.shelf .stars { color: #a86f00 }
+.shelf svg:not(:has(rect)) { fill: none; color: #d9962b; shape-rendering: auto }
+.stars, .sum { color: #a86f00; white-space: nowrap }
+
+.room { display: flex; flex-direction: column; gap: 0.75rem; padding: 0 }
+
+.order-book { display: flex; flex-wrap: wrap; align-items: center; gap: 0.5rem 1.25rem; color: var(--pine) }
+.order-book p { margin: 0 }
+.order-book form, .order-book label { display: flex; flex-direction: row; align-items: center; gap: 0.5rem; margin: 0 }
+.order-book input { width: 4rem }
+.order-book .best .stars { font-size: 1.2rem }
+.order-book .next { margin-inline-start: auto }
 
 .floor {
-  padding: 0;
+  flex: 1;
+  min-height: 0;
   display: grid;
   grid-template: minmax(0, 1fr) / minmax(0, 1fr) clamp(21rem, 33%, 32rem);
   gap: 1.25rem;
@@ -202,6 +213,8 @@ canvas { position: absolute; inset: 0; width: 100%; height: 100%; border-radius:
   .shop h1 { font-size: 1.35rem }
   .shelf { order: 1; width: 100% }
   .shelf [role="tab"] { flex: 1; padding-inline: 0 }
+  .order-book { justify-content: space-between; column-gap: 0.5rem }
+  .order-book [role="alert"] { order: 1; width: 100% }
   .floor { grid-template: auto auto / minmax(0, 1fr); gap: 0.6rem }
 
   .counter { grid-template-rows: auto min(85vw, 60svh) auto auto }

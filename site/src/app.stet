@@ -1,9 +1,11 @@
 import widgets/tabs
+import ./state/game
 import ./state/progress
 import ./views/bench { Bench }
 import ./views/counter { Counter }
 import ./views/help { Help }
 import ./views/keys
+import ./views/order_book { OrderBook }
 import ./views/shelf { Shelf }
 
 // Nothing else on the page writes to storage, so every saved star comes by way of `record`.
@@ -16,6 +18,9 @@ view Page() {
       <Shelf/>
       <Help/>
     </header>
-    <tabs.Panel id="shelf" class="floor"><Counter/><Bench/></tabs.Panel>
+    <tabs.Panel id="shelf" class="room">
+      if game.job is :order(order) { <OrderBook order={order}/> }
+      <div class="floor"><Counter/><Bench/></div>
+    </tabs.Panel>
   </main>
 }

@@ -124,3 +124,32 @@ pub fn is_dark(color: TestColor) -> Bool { color.a == 255 and color.r < 70 and c
 pub fn is_golden(color: TestColor) -> Bool {
   color.a == 255 and color.r > color.g and color.g > color.b + 25
 }
+
+pub fn heading(tab: BrowserTab) -> Text { tab.texts(css(".bench h2"))[0] }
+pub fn star_sum(tab: BrowserTab) -> Text { tab.texts(css(".shelf .sum"))[0] }
+pub fn order_stars(tab: BrowserTab) -> Text { tab.texts(css(".best .stars"))[0] }
+pub fn visit(tab: BrowserTab, title: Str) { tab.click(css("[role=tab]", showing: title)) }
+
+pub fn enter_number(tab: BrowserTab, number: Str) {
+  tab.type("Number", number)
+  tab.press("enter")
+}
+
+pub fn open_order(tab: BrowserTab, grade: Str, number: Int) {
+  visit(tab, "Walk-ins")
+  tab.click(grade)
+  enter_number(tab, "{number}")
+}
+
+pub fn take_hint(tab: BrowserTab) {
+  for button in ["Hint", "Do it"] { tab.click(button) }
+}
+
+pub fn wrap_by_hints(tab: BrowserTab) {
+  while tab.is_enabled("Hint") { take_hint(tab) }
+}
+
+pub fn is_untouched(tab: BrowserTab) -> Bool {
+  (bare, all) = counts(tab)[0].cut_text(" of ")
+  all == bare and tab.is_disabled("Start over")
+}

@@ -6,6 +6,8 @@ pub const last_number = 200
 
 pub type Number = Int where 1 <= it <= last_number
 
+pub fn parse_number(typed: Str) -> Number? { Number.of(try typed.trim().parse_digits(10)) }
+
 pub table Grade | title: Str {
   easy          | "Easy"
   medium        | "Medium"
@@ -30,6 +32,39 @@ pub fn Grade.orders(self) -> List<Order> {
 }
 
 pub fn Order.title(self) -> Text { "{@grade.title} {@number}" }
+
+// The next higher number that has no star, going round, or else simply the next.
+pub fn Order.next(self, has_star: fn(Order) -> Bool) -> Order {
+  claim result.grade == @grade and result != self
+  claim if has_star(result) {
+    steps_between(self, result) == 1
+      and every other: Order { other.grade != @grade or other == self or has_star(other) }
+  } else {
+    every other: Order {
+      if other.grade == @grade and 0 < steps_between(self, other) < steps_between(self, result) {
+        has_star(other)
+      }
+    }
+  }
+
+  for steps in 1..last_number {
+    invariant every other: Order {
+      if other.grade == @grade and 0 < steps_between(self, other) < steps { has_star(other) }
+    }
+
+    if not has_star(@ahead(steps)) { return @ahead(steps) }
+  }
+
+  @ahead(1)
+}
+
+fn Order.ahead(self, steps: Size) -> Order {
+  Order { ..self, number: (@number - 1 + steps) % last_number + 1 }
+}
+
+spec fn steps_between(from: Order, to: Order) -> Int {
+  if to.number >= from.number { to.number - from.number } else { to.number + 200 - from.number }
+}
 
 pub fn Order.figure(self) -> Figure {
   choices = @grade.figures()

@@ -26,3 +26,31 @@ test "some orders stand on four legs" {
   hooves = cubes.filter(cube => cube.y == 0).map(cube => (cube.x, cube.z))
   expect hooves == [(0, 0), (2, 0), (0, 2), (2, 2)]
 }
+
+test parse_number {
+  "1"                    => 1
+  " 200 "                => 200
+  "017"                  => 17
+  "0"                    => none
+  "201"                  => none
+  "-3"                   => none
+  "2.5"                  => none
+  "1e2"                  => none
+  "1 2"                  => none
+  "abc"                  => none
+  ""                     => none
+  "18446744073709551617" => none
+}
+
+fn next_after(number: Number, starless: [Int]) -> Int {
+  Order { grade: :medium, number }.next(order => not starless.has(order.number)).number
+}
+
+test next_after {
+  5, [4, 5, 7, 9] => 7
+  199, [3, 199]   => 3
+  200, [1, 2]     => 1
+  5, [4]          => 4
+  5, [5]          => 6
+  200, []         => 1
+}

@@ -4,6 +4,7 @@ import ../paint/look { Look }
 import ../rules/attempt { Attempt }
 import ../rules/jobs { Job }
 import ../rules/moves { Move }
+import ../rules/orders { Grade }
 import ../rules/sheet { Joint }
 import ../rules/tally
 import ../rules/tools { Preview, Target, Tool }
@@ -59,6 +60,25 @@ pub fn choose(chosen: Job) {
   if chosen == @job { return }
   open(chosen)
   progress.visit(chosen)
+}
+
+// A tab that's there already stays on its own order, whichever another tab has opened since.
+pub fn choose_walk_ins() {
+  if @job is not :order(_) { choose(:order(progress.last_order())) }
+}
+
+pub fn choose_grade(grade: Grade) {
+  if @job is :order(order) and order.grade != grade { choose(:order(progress.last_in(grade))) }
+}
+
+pub fn choose_next_customer() {
+  :order(order) = @job else return
+  choose(:order(order.next(other => progress.best_stars(:order(other)) > 0)))
+}
+
+pub fn choose_next_present() {
+  :present(present) = @job else return
+  if present.next() is some(next) { choose(:present(next)) } else { choose_walk_ins() }
 }
 
 fn open(chosen: Job) {

@@ -28,8 +28,14 @@ Progress is Json
 live saved = storage.slot("progress", Progress {})
 
 pub fn last_opened() -> Job { @saved.value.last_opened() }
+pub fn last_order() -> Order { @saved.value.last_order() }
+pub fn last_in(grade: Grade) -> Order { @saved.value.last_in(grade) }
 pub fn played_on(job: Job) -> List<Move> { @saved.value.work_on(job).played }
 pub fn best_stars(job: Job) -> Int { @saved.value.work_on(job).best_stars }
+
+pub fn walk_in_stars() -> Int {
+  Grade.all.flat_map(grade => grade.orders()).sum(order => best_stars(:order(order)))
+}
 
 pub fn visit(job: Job) { @saved.change(it => it.open(job)) }
 pub fn save(attempt: Attempt) { @saved.change(it => it.record(attempt)) }

@@ -25,8 +25,8 @@ view Advice() {
   match game.notice {
     :quiet if game.parcel is some(parcel) => {
       <p>{words.praise(parcel.stars)}</p>
-      if game.job is :present(present) and present.next() is some(next) {
-        <button class="primary" on.click={game.choose(:present(next))}>"Next present"</button>
+      if game.job is :present(_) {
+        <button class="primary" on.click={game.choose_next_present()}>"Next present"</button>
       }
     }
     :quiet => {
