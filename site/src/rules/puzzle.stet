@@ -2,11 +2,12 @@
 import ./folding { Touch }
 import ./moves { Move }
 import ./sheet { Joint, Sheet, Square, Step }
+import ./tools { Target, Tool }
 import ./toy { Toy }
 import ./wrapping { Wrapping }
 
 // The parts of the answer that are penciled in for the player.
-pub type Mark = touch | slits
+pub type Mark = touch | turn | slits
 
 pub data Puzzle {
   blurb: Text,
@@ -34,6 +35,13 @@ pub fn Puzzle.start(self) -> Wrapping {
   middle = Square { column: @sheet.columns() / 2, row: @sheet.rows() / 2 }
   pin = if @marks.has(:touch) { @touch.square } else { middle }
   folding.held_clear(@toy, @sheet, pin) catch _ { panic("a sheet has no square in its middle") }
+}
+
+// If the turn is penciled in, a pick that brings the two rings together lays the sheet that way.
+pub fn Puzzle.move_for(self, tool: Tool, wrapping: Wrapping, target: Target) -> Move? {
+  move = try tool.move_for(wrapping, target)
+  is_on_ring = move is :place(touch) and touch.square == @touch.square and touch.face == @touch.face
+  if is_on_ring and @marks.has(:turn) { :place(@touch) } else { move }
 }
 
 // The parcel as the shopkeeper would finish it.

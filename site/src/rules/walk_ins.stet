@@ -16,7 +16,7 @@ table recipe_for(grade: Grade) -> Recipe {
   :easy   => Recipe {
     pars: [1, 2],
     turns: [0],
-    marks: [:touch],
+    marks: [:touch, :turn],
     blurb: "Pick the ring, and the sheet lies the right way round. Then find where to cut.",
   }
   :medium => Recipe {

@@ -34,7 +34,7 @@ pub live is_perfect = @parcel?.stars.size == tally.Star.all.size
 pub live look = Look.of(@job, @puzzle, @wrapping)
 
 live saved_moves = progress.played_on(@job)
-live aimed_move = if @aimed is some(target) { @tool.move_for(@wrapping, target) } else { none }
+live aimed_move = if @aimed is some(target) { @puzzle.move_for(@tool, @wrapping, target) } else { none }
 pub live has_aim = @aimed_move is not none
 live aimed_preview = @aimed_move.map(move => Preview.of(@wrapping, move)) else Preview {}
 
@@ -103,7 +103,7 @@ pub fn use_tool_on(target: Target) { use(@tool, target) }
 
 pub fn use(chosen: Tool, target: Target) {
   @aimed = none
-  match chosen.move_for(@wrapping, target) {
+  match @puzzle.move_for(chosen, @wrapping, target) {
     some(move) => make(move)
     none => @notice = :refused(words.for_no_move(chosen, target, @wrapping), [])
   }
