@@ -34,7 +34,13 @@ pub live is_perfect = @parcel?.stars.size == tally.Star.all.size
 pub live look = Look.of(@job, @puzzle, @wrapping)
 
 live saved_moves = progress.played_on(@job)
-live aimed_move = if @aimed is some(target) { @puzzle.move_for(@tool, @wrapping, target) } else { none }
+
+live aimed_move = if @aimed is some(target) {
+  @puzzle.move_for(@tool, @wrapping, target)
+} else {
+  none
+}
+
 pub live has_aim = @aimed_move is not none
 live aimed_preview = @aimed_move.map(move => Preview.of(@wrapping, move)) else Preview {}
 

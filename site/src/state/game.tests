@@ -1,0 +1,82 @@
+import test_tabs { BrowserTab, css }
+import ../player {
+  counts, enter_number, heading, is_untouched, open_order, open_shop, order_stars, star_sum,
+  take_hint, visit, wrap_by_hints,
+}
+
+with test_tabs
+
+// The page saved this before it had walk-ins.
+const old_save: Str = embed "before_walk_ins.json"
+
+fn shelf_stars(tab: BrowserTab) -> List<Text> { tab.texts(css(".shelf .stars")) }
+
+test "a save from before the walk-ins opens as it was left" {
+  tab = open_shop()
+  tab.store(:local, "progress", old_save)
+  tab.reload()
+  expect heading(tab) == "The Sleeper" and counts(tab) == ["23 of 30", "0", "26", "0 of 4"]
+  expect shelf_stars(tab) == ["★★★", "☆☆☆", "☆☆☆", "☆☆☆", "☆☆☆"] and star_sum(tab) == "★ 0"
+  visit(tab, "The Calf")
+  expect tab.count(css(".gift-tag .earned")) == 3 and counts(tab) == ["0 of 38", "2", "0", "2 of 4"]
+}
+
+fn place_each(tab: BrowserTab, first: Int, last: Int) {
+  for number in first..=last {
+    enter_number(tab, "{number}")
+    take_hint(tab)
+  }
+}
+
+test "the eleventh order to be played costs the first its moves, but not its stars" {
+  set_time_limit(3m)
+  tab = open_shop()
+  take_hint(tab)
+  visit(tab, "Walk-ins")
+  wrap_by_hints(tab)
+  place_each(tab, 2, 10)
+  for number in ["11", "12", "1"] { enter_number(tab, number) }
+  expect tab.is_visible("Wrapped!")
+
+  place_each(tab, 11, 11)
+  tab.reload()
+  expect heading(tab) == "Easy 11" and not is_untouched(tab)
+  enter_number(tab, "1")
+  expect is_untouched(tab) and order_stars(tab) == "★★★" and star_sum(tab) == "★ 3"
+  enter_number(tab, "2")
+  expect not is_untouched(tab) and tab.attribute("Fold", "aria-pressed") == "true"
+  visit(tab, "The Calf")
+  expect counts(tab)[0] == "29 of 38"
+}
+
+test "wrapping another order leaves a tab its game and its Undo" {
+  set_time_limit(3m)
+  (tab, other) = (open_shop(), open_shop())
+  open_order(tab, "Easy", 4)
+  open_order(other, "Medium", 4)
+  for player in [tab, other] { take_hint(player) }
+  placed = counts(tab)
+  wrap_by_hints(other)
+  expect order_stars(other) == "★★★" and star_sum(tab) == "★ 3" and order_stars(tab) == "☆☆☆"
+
+  // Choosing what it's on already doesn't take it to the other tab's order.
+  visit(tab, "Walk-ins")
+  expect heading(tab) == "Easy 4" and counts(tab) == placed and not is_untouched(tab)
+  tab.click("Undo")
+  expect is_untouched(tab) and other.is_visible("Wrapped!")
+}
+
+test "tabs on one order share a game, until it's pushed out" {
+  set_time_limit(3m)
+  (tab, other) = (open_shop(), open_shop())
+  for player in [tab, other] { visit(player, "Walk-ins") }
+  for player in [other, tab] { take_hint(player) }
+  shared = counts(tab)
+  expect shared[3] == "1 of 4" and counts(other) == shared and other.is_disabled("Undo")
+
+  place_each(other, 2, 10)
+  tab.click("Easy")
+  expect heading(tab) == "Easy 1" and counts(tab) == shared and tab.is_enabled("Undo")
+  place_each(other, 11, 11)
+  expect heading(tab) == "Easy 1" and is_untouched(tab) and tab.is_disabled("Undo")
+}
