@@ -7,6 +7,7 @@ import ../rules/moves { Move }
 import ../rules/orders { Grade, Order }
 import ../rules/presents { Present }
 import ../rules/tally { hides_all_wood }
+import ./salvage { Parts }
 
 // Only this many orders keep their moves.
 const orders_kept = 10
@@ -20,12 +21,14 @@ data Progress {
   is_on_walk_ins: Bool = false,
   opened: List<Order> = [],   // This has each grade's last opened order, and the latest is last.
   changed: List<Order> = [],  // These orders keep their moves, and the latest to change is last.
+  is_damaged: Bool = false,   // Some of the text that this was read from couldn't be kept.
 }
 
 Work is Json
-Progress is Json
 
-live saved = storage.slot("progress", Progress {})
+Progress is Json { skip is_damaged }
+
+live saved = storage.slot("progress", Progress {}, from_text: read)
 
 pub fn last_opened() -> Job { @saved.value.last_opened() }
 pub fn last_order() -> Order { @saved.value.last_order() }
@@ -44,6 +47,61 @@ fn key_of(job: Job) -> Text {
   match job {
     :present(present) => present.name
     :order(order) => "{order.grade.name}-{order.number}"
+  }
+}
+
+fn job_at(key: Str) -> Job? {
+  (name, number) = key.cut('-')
+  job: Job = match number {
+    some(digits) =>
+      :order(Order { grade: try Grade.from_name(name), number: try orders.parse_number(digits) })
+    none => :present(try Present.from_name(name))
+  }
+
+  if key_of(job) == key { job } else { none }
+}
+
+// Keeps each part of a save that can be read, and makes sense.
+fn read(text: Str) -> Progress? {
+  claim result is some(progress) and every job: Job { 0 <= progress.work_on(job).best_stars <= 3 }
+
+  // A lenient reading would take a garbled name for a field that's missing, and say nothing.
+  found = json.decode_strict<Progress>(text) catch _ { salvaged(text) }
+  var progress = Progress { ..found, work: Map(), changed: [] }, unlisted = List<Order>()
+  for key, work in found.work {
+    job = job_at(key) else continue
+    best_stars = if 0 <= work.best_stars <= 3 { work.best_stars } else { 0 }
+    progress.work[key] = Work { ..work, best_stars }
+    if job is :order(order) and not work.played.is_empty() and not found.changed.has(order) {
+      unlisted.push(order)
+    }
+  }
+
+  // An order with moves that's missing from the list counts as the oldest.
+  for order in unlisted + found.changed { progress.note_change(order) }
+  progress.is_damaged = found.is_damaged or progress.work != found.work
+  progress
+}
+
+fn salvaged(text: Str) -> Progress {
+  Parts { fields, games } = salvage.parts_of(text)
+  Progress {
+    current: salvage.read<Present>(fields, "current") else :calf,
+    work: Map.of_pairs(
+      games.map(
+        (key, game) => (
+          copy key,
+          Work {
+            played: salvage.read<List<Move>>(game, "played") else [],
+            best_stars: salvage.read<Int>(game, "best_stars") else 0,
+          },
+        )
+      )
+    ),
+    is_on_walk_ins: salvage.read<Bool>(fields, "is_on_walk_ins") else false,
+    opened: salvage.read<List<Order>>(fields, "opened") else [],
+    changed: salvage.read<List<Order>>(fields, "changed") else [],
+    is_damaged: true,
   }
 }
 
