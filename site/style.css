@@ -50,6 +50,10 @@ body { background: var(--cream) }
 
 .room { display: flex; flex-direction: column; gap: 0.75rem; padding: 0 }
 
+.lost-work { display: flex; align-items: center; justify-content: space-between; gap: 0.75rem; padding-block: 0.4rem }
+.lost-work p { margin: 0 }
+.lost-work button { flex: none }
+
 .order-book { display: flex; flex-wrap: wrap; align-items: center; gap: 0.5rem 1.25rem; color: var(--pine) }
 .order-book p { margin: 0 }
 .order-book form, .order-book label { display: flex; flex-direction: row; align-items: center; gap: 0.5rem; margin: 0 }

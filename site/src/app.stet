@@ -5,6 +5,7 @@ import ./views/bench { Bench }
 import ./views/counter { Counter }
 import ./views/help { Help }
 import ./views/keys
+import ./views/lost_work { LostWork }
 import ./views/order_book { OrderBook }
 import ./views/shelf { Shelf }
 
@@ -19,6 +20,7 @@ view Page() {
       <Help/>
     </header>
     <tabs.Panel id="shelf" class="room">
+      if progress.has_lost_work { <LostWork/> }
       if game.job is :order(order) { <OrderBook order={order}/> }
       <div class="floor"><Counter/><Bench/></div>
     </tabs.Panel>

@@ -62,6 +62,12 @@ task follow_other_tabs {
   if @saved_moves != @attempt.played { open(@job) }
 }
 
+// Saving what's left keeps the same loss from being reported on the next visit.
+pub fn dismiss_loss() {
+  save()
+  progress.dismiss_loss()
+}
+
 pub fn choose(chosen: Job) {
   if chosen == @job { return }
   open(chosen)
@@ -91,7 +97,9 @@ fn open(chosen: Job) {
   motion.reset()
   @history.clear()
   @notice = :quiet
-  @attempt = Attempt.replay(chosen, progress.played_on(chosen))
+  played = progress.played_on(chosen)
+  @attempt = Attempt.replay(chosen, played)
+  if @attempt.played != played { progress.report_loss() }
   choose_tool(if @wrapping.is_placed() { :fold } else { :place })
 }
 

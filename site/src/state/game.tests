@@ -11,12 +11,21 @@ const old_save: Str = embed "before_walk_ins.json"
 
 fn shelf_stars(tab: BrowserTab) -> List<Text> { tab.texts(css(".shelf .stars")) }
 
+fn reports_loss(tab: BrowserTab) -> Bool { tab.screen().contains("Some saved work was lost") }
+
+fn damage(tab: BrowserTab, from: Str, to: Str) {
+  text = tab.stored(:local, "progress") else panic("there's a save")
+  (before, some(after)) = text.cut_text(from) else panic("the save has that")
+  tab.store(:local, "progress", "{before}{to}{after}")
+}
+
 test "a save from before the walk-ins opens as it was left" {
   tab = open_shop()
   tab.store(:local, "progress", old_save)
   tab.reload()
   expect heading(tab) == "The Sleeper" and counts(tab) == ["23 of 30", "0", "26", "0 of 4"]
   expect shelf_stars(tab) == ["★★★", "☆☆☆", "☆☆☆", "☆☆☆", "☆☆☆"] and star_sum(tab) == "★ 0"
+  expect not reports_loss(tab)
   visit(tab, "The Calf")
   expect tab.count(css(".gift-tag .earned")) == 3 and counts(tab) == ["0 of 38", "2", "0", "2 of 4"]
 }
@@ -79,4 +88,49 @@ test "tabs on one order share a game, until it's pushed out" {
   expect heading(tab) == "Easy 1" and counts(tab) == shared and tab.is_enabled("Undo")
   place_each(other, 11, 11)
   expect heading(tab) == "Easy 1" and is_untouched(tab) and tab.is_disabled("Undo")
+}
+
+test "an unreadable move costs the Calf its moves, and nothing else, and the page says so" {
+  set_time_limit(3m)
+  tab = open_shop()
+  tab.store(:local, "progress", old_save)
+  visit(tab, "Walk-ins")
+  wrap_by_hints(tab)
+  visit(tab, "The Calf")
+  expect tab.is_visible("Wrapped!") and not reports_loss(tab)
+  damage(tab, `{"fold":`, each(`{"crumple":`, `{fold`))
+  tab.reload()
+  expect reports_loss(tab) and heading(tab) == "The Calf"
+  expect counts(tab) == ["38 of 38", "0", "40", "0 of 4"] and shelf_stars(tab)[0] == "★★★"
+  visit(tab, "Walk-ins")
+  expect tab.is_visible("Wrapped!") and star_sum(tab) == "★ 3" and reports_loss(tab)
+  tab.reload()
+  expect tab.is_visible("Wrapped!") and shelf_stars(tab)[0] == "★★★" and not reports_loss(tab)
+}
+
+test "each loss is reported until it's dismissed" {
+  tab = open_shop()
+  tab.store(:local, "progress", old_save)
+  tab.reload()
+  damage(tab, `"best_stars":3`, `"best_stars":99`)
+  expect reports_loss(tab) and shelf_stars(tab)[0] == "☆☆☆"
+  tab.click("Dismiss")
+  expect not reports_loss(tab)
+  damage(tab, `"best_stars":0`, `"best_stars":-1`)
+  expect reports_loss(tab)
+  tab.click("Dismiss")
+  tab.reload()
+  expect not reports_loss(tab) and counts(tab)[0] == "23 of 30"
+}
+
+test "a saved move that's refused costs the moves from there on" {
+  tab = open_shop()
+  tab.store(:local, "progress", old_save)
+  damage(tab, `{"fold":{"from":{"column":6`, `{"fold":{"from":{"column":9223372036854775807`)
+  tab.reload()
+  visit(tab, "The Calf")
+  expect reports_loss(tab) and counts(tab) == ["29 of 38", "0", "31", "2 of 4"]
+  tab.click("Dismiss")
+  tab.reload()
+  expect not reports_loss(tab) and counts(tab)[3] == "2 of 4" and shelf_stars(tab)[0] == "★★★"
 }

@@ -21,14 +21,24 @@ data Progress {
   is_on_walk_ins: Bool = false,
   opened: List<Order> = [],   // This has each grade's last opened order, and the latest is last.
   changed: List<Order> = [],  // These orders keep their moves, and the latest to change is last.
-  is_damaged: Bool = false,   // Some of the text that this was read from couldn't be kept.
+  // Some of the text couldn't be read. This is only ever saved as false, but it can't be skipped:
+  // a slot writes only if the JSON has changed, and so would leave the damaged text in place.
+  is_damaged: Bool = false,
 }
 
 Work is Json
 
-Progress is Json { skip is_damaged }
+Progress is Json
 
 live saved = storage.slot("progress", Progress {}, from_text: read)
+
+pub var has_lost_work = false
+
+task notice_damage {
+  restart on @saved.value.is_damaged
+
+  if @saved.value.is_damaged { report_loss() }
+}
 
 pub fn last_opened() -> Job { @saved.value.last_opened() }
 pub fn last_order() -> Order { @saved.value.last_order() }
@@ -40,8 +50,27 @@ pub fn walk_in_stars() -> Int {
   Grade.all.flat_map(grade => grade.orders()).sum(order => best_stars(:order(order)))
 }
 
-pub fn visit(job: Job) { @saved.change(it => it.open(job)) }
-pub fn save(attempt: Attempt) { @saved.change(it => it.record(attempt)) }
+// A write mends any damage, which may be news if this tab hadn't yet read the damaged text.
+pub fn visit(job: Job) {
+  was_damaged = @saved.change(it => {
+    it.open(job)
+    replace(edit it.is_damaged, false)
+  })
+
+  if was_damaged { report_loss() }
+}
+
+pub fn save(attempt: Attempt) {
+  was_damaged = @saved.change(it => {
+    it.record(attempt)
+    replace(edit it.is_damaged, false)
+  })
+
+  if was_damaged { report_loss() }
+}
+
+pub fn report_loss() { @has_lost_work = true }
+pub fn dismiss_loss() { @has_lost_work = false }
 
 fn key_of(job: Job) -> Text {
   match job {

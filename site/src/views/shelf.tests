@@ -138,5 +138,5 @@ test "a save that can't be read gives a fresh shop" {
   tab = open_shop()
   tab.store(:local, "progress", "scribble")
   tab.reload()
-  expect counts(tab) == ["38 of 38", "0", "40", "0 of 4"]
+  expect counts(tab) == ["38 of 38", "0", "40", "0 of 4"] and tab.is_visible(css(".lost-work"))
 }
