@@ -34,25 +34,25 @@ pub fn Grade.orders(self) -> List<Order> {
 pub fn Order.title(self) -> Text { "{@grade.title} {@number}" }
 
 // The next higher number that has no star, going round, or else simply the next.
-pub fn Order.next(self, has_star: fn(Order) -> Bool) -> Order {
+pub fn Order.next(self, starred: [Order]) -> Order {
   claim result.grade == @grade and result != self
-  claim if has_star(result) {
+  claim if starred.has(result) {
     steps_between(self, result) == 1
-      and every other: Order { other.grade != @grade or other == self or has_star(other) }
+      and every other: Order { other.grade != @grade or other == self or starred.has(other) }
   } else {
     every other: Order {
       if other.grade == @grade and 0 < steps_between(self, other) < steps_between(self, result) {
-        has_star(other)
+        starred.has(other)
       }
     }
   }
 
   for steps in 1..last_number {
     invariant every other: Order {
-      if other.grade == @grade and 0 < steps_between(self, other) < steps { has_star(other) }
+      if other.grade == @grade and 0 < steps_between(self, other) < steps { starred.has(other) }
     }
 
-    if not has_star(@ahead(steps)) { return @ahead(steps) }
+    if not starred.has(@ahead(steps)) { return @ahead(steps) }
   }
 
   @ahead(1)

@@ -43,7 +43,8 @@ test parse_number {
 }
 
 fn next_after(number: Number, starless: [Int]) -> Int {
-  Order { grade: :medium, number }.next(order => not starless.has(order.number)).number
+  starred = Grade.medium.orders().filter(order => not starless.has(order.number))
+  Order { grade: :medium, number }.next(starred).number
 }
 
 test next_after {

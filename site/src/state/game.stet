@@ -85,7 +85,8 @@ pub fn choose_grade(grade: Grade) {
 
 pub fn choose_next_customer() {
   :order(order) = @job else return
-  choose(:order(order.next(other => progress.best_stars(:order(other)) > 0)))
+  starred = order.grade.orders().filter(other => progress.best_stars(:order(other)) > 0)
+  choose(:order(order.next(starred)))
 }
 
 pub fn choose_next_present() {

@@ -80,24 +80,69 @@ fn key_of(job: Job) -> Text {
 }
 
 fn job_at(key: Str) -> Job? {
+  claim every job: Job { (result == job) == (key_of(job) == key) }
+
   (name, number) = key.cut('-')
-  job: Job = match number {
+  found: Job = match number {
     some(digits) =>
       :order(Order { grade: try Grade.from_name(name), number: try orders.parse_number(digits) })
     none => :present(try Present.from_name(name))
   }
 
-  if key_of(job) == key { job } else { none }
+  if key_of(found) == key { found } else { none }
 }
 
-// Keeps each part of a save that can be read, and makes sense.
+// A lenient reading would take a garbled name for a field that's missing, and say nothing.
 fn read(text: Str) -> Progress? {
-  claim result is some(progress) and every job: Job { 0 <= progress.work_on(job).best_stars <= 3 }
+  mended(json.decode_strict<Progress>(text) catch _ { salvaged(text) })
+}
 
-  // A lenient reading would take a garbled name for a field that's missing, and say nothing.
-  found = json.decode_strict<Progress>(text) catch _ { salvaged(text) }
+// Keeps each part of a damaged save that can be read.
+fn salvaged(text: Str) -> Progress {
+  Parts { fields, games } = salvage.parts_of(text)
+  var work = Map<Text, Work>()
+  for key, game in games {
+    work[key] = Work {
+      played: salvage.read<List<Move>>(game, "played") else [],
+      best_stars: salvage.read<Int>(game, "best_stars") else 0,
+    }
+  }
+
+  Progress {
+    current: salvage.read<Present>(fields, "current") else :calf,
+    work,
+    is_on_walk_ins: salvage.read<Bool>(fields, "is_on_walk_ins") else false,
+    opened: salvage.read<List<Order>>(fields, "opened") else [],
+    changed: salvage.read<List<Order>>(fields, "changed") else [],
+    is_damaged: true,
+  }
+}
+
+// Drops whatever was read that play couldn't have saved.
+fn mended(found: Progress) -> Progress {
+  claim keeps_only_changed(result)
+  claim every job: Job { is_mended(found.work_on(job), result.work_on(job), job) }
+
+  // Nothing is lost in silence.
+  claim result.is_damaged or (not found.is_damaged and result.work == found.work)
+
   var progress = Progress { ..found, work: Map(), changed: [] }, unlisted = List<Order>()
   for key, work in found.work {
+    invariant progress.changed.is_empty()
+    invariant every job: Job {
+      if _rest.has(key_of(job)) {
+        progress.work_on(job) == Work {}
+      } else {
+        is_mended(found.work_on(job), progress.work_on(job), job)
+      }
+    }
+
+    invariant every order: Order {
+      progress.work_on(:order(order)).played.is_empty()
+        or unlisted.has(order)
+        or found.changed.has(order)
+    }
+
     job = job_at(key) else continue
     best_stars = if 0 <= work.best_stars <= 3 { work.best_stars } else { 0 }
     progress.work[key] = Work { ..work, best_stars }
@@ -107,31 +152,27 @@ fn read(text: Str) -> Progress? {
   }
 
   // An order with moves that's missing from the list counts as the oldest.
-  for order in unlisted + found.changed { progress.note_change(order) }
+  changed = unlisted + found.changed
+  for at, order in changed {
+    invariant progress.changed.size <= 10
+    invariant every job: Job { is_mended(found.work_on(job), progress.work_on(job), job) }
+    invariant every other: Order {
+      progress.work_on(:order(other)).played.is_empty()
+        or progress.changed.has(other)
+        or changed[at..].has(other)
+    }
+
+    progress.note_change(order)
+  }
+
   progress.is_damaged = found.is_damaged or progress.work != found.work
   progress
 }
 
-fn salvaged(text: Str) -> Progress {
-  Parts { fields, games } = salvage.parts_of(text)
-  Progress {
-    current: salvage.read<Present>(fields, "current") else :calf,
-    work: Map.of_pairs(
-      games.map(
-        (key, game) => (
-          copy key,
-          Work {
-            played: salvage.read<List<Move>>(game, "played") else [],
-            best_stars: salvage.read<Int>(game, "best_stars") else 0,
-          },
-        )
-      )
-    ),
-    is_on_walk_ins: salvage.read<Bool>(fields, "is_on_walk_ins") else false,
-    opened: salvage.read<List<Order>>(fields, "opened") else [],
-    changed: salvage.read<List<Order>>(fields, "changed") else [],
-    is_damaged: true,
-  }
+// Stars from 0 to 3 are kept, and so are moves, unless they're of an order beyond the ten.
+spec fn is_mended(had: Work, has: Work, job: Job) -> Bool {
+  has.best_stars == (if 0 <= had.best_stars <= 3 { had.best_stars } else { 0 })
+    and (has.played == had.played or (job is :order(_) and has.played.is_empty()))
 }
 
 fn Progress.work_on(self, job: Job) -> Work { @work.get(key_of(job)) else Work {} }
@@ -205,7 +246,15 @@ fn Progress.note_change(edit self, order: Order) {
   before = copy @changed
   others = before.filter(other => other != order)
   @changed = others[max(others.size - (orders_kept - 1), 0)..] + [order]
-  for other in before {
+  spec latest = @changed
+  for at, other in before {
+    invariant identical(self, Progress { ..old self, work: @work, changed: latest })
+    invariant every job: Job {
+      had = (old self).work_on(job)
+      is_out = job is :order(gone) and before[..at].has(gone) and not latest.has(gone)
+      @work_on(job) == if is_out { Work { ..had, played: [] } } else { had }
+    }
+
     if not @changed.has(other) and edit @work.get(key_of(:order(other))) is some(work) {
       work.played = []
     }

@@ -9,14 +9,14 @@ pub data Parts { fields: Fields, games: Map<Text, Fields> = Map() }
 pub fn parts_of(text: Str) -> Parts {
   var parts = Parts { fields: fields_of(text) else return scraps_of(text) }
   games = fields_of(parts.fields.get("work") else "") else return scraps_of(text)
-  for key, game in games {
-    parts.games[key] = fields_of(game) else continue
-  }
+  for key, game in games { parts.games[key] = fields_of(game) else continue }
 
   parts
 }
 
-pub fn read<T: Json + Owned>(fields: Fields, name: Str) -> T? { json.try_decode<T>(try fields.get(name)) }
+pub fn read<T: Json + Owned>(fields: Fields, name: Str) -> T? {
+  json.try_decode<T>(try fields.get(name))
+}
 
 fn fields_of(text: Str) -> Fields? {
   members = try json.try_decode<Map<Text, RawJson>>(text)
