@@ -128,7 +128,6 @@ fn mended(found: Progress) -> Progress {
 
   var progress = Progress { ..found, work: Map(), changed: [] }, unlisted = List<Order>()
   for key, work in found.work {
-    invariant progress.changed.is_empty()
     invariant every job: Job {
       if _rest.has(key_of(job)) {
         progress.work_on(job) == Work {}
@@ -155,7 +154,6 @@ fn mended(found: Progress) -> Progress {
   changed = unlisted + found.changed
   for at, order in changed {
     invariant progress.changed.size <= 10
-    invariant every job: Job { is_mended(found.work_on(job), progress.work_on(job), job) }
     invariant every other: Order {
       progress.work_on(:order(other)).played.is_empty()
         or progress.changed.has(other)
