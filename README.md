@@ -50,7 +50,7 @@ The sixth place on the shelf has three grades of order, each numbered 1 to 200. 
 | Medium | 10 to 14 | 2 to 4 | The first touch, but not its turn |
 | Hard | 15 to 22 | 4 to 8 | Only the slits |
 
-- Each grade has at least ten shapes, and consecutive numbers differ in shape. Only Hard has cubes enough for four legs.
+- Each grade has at least ten shapes, and consecutive numbers differ in shape. The giraffes on four legs are all in Hard, since the smallest takes 18 cubes.
 - A sheet has 2 to 6 more squares than its toy has outside faces. It fits in 16 by 16, and fills at least two fifths of the rectangle around it. No two orders have the same sheet, even turned.
 - Every order can be wrapped for three stars by moves that the page offers, and Hint leads there from any position. The shopkeeper's parcel parts the paper along each of his slits.
 - On Easy, a pick that brings the ringed square to the ringed face lays the sheet the right way round, however it was turned before. On Medium, the sheet always needs turning from upright.
@@ -63,7 +63,7 @@ The sixth place on the shelf has three grades of order, each numbered 1 to 200. 
 - The browser keeps every giraffe's and order's best stars for good. No play loses a star, and no moves or stars are credited to another giraffe or order.
 - It keeps the moves of the five giraffes, and of the ten orders whose parcels changed most recently. Undo and Start over are changes. Looking at an order isn't one, and nor is a pick that changes nothing. Any other order opens untouched.
 - Tabs that show the same giraffe or order share one game. Undo lasts until a reload, a change of giraffe or order, another tab's move in that game, or the order's being pushed out of the ten.
-- A damaged save keeps what it can. An unreadable move costs that game's moves, and no stars. A move that can be read but is refused costs the moves from there on. Stars outside 0 to 3 count as none. The page says when something was lost, until that's dismissed.
+- A damaged save keeps what it can. An unreadable move costs that game's moves, and no stars. A move that can be read but is refused costs the moves from there on. Stars outside 0 to 3 count as none. The page says when something was lost, until that's dismissed, or until a reload that finds the save mended by later play.
 
 ## What's proved
 
@@ -92,7 +92,15 @@ These hold for any toy and any sheet. The proofs are about calls that return, an
 - A toy's outside faces are exactly those with no cube against them. The bare ones are those with no square on them, the doubled ones have two or more, and the loose squares are those on no face.
 - The first star is earned exactly when no face is bare. Once it is, having no loose square earns one more, and having no more slits than that giraffe's par earns another. Neither of those needs the other.
 - The "Wrapped!" tag is drawn from a `Parcel`, which a game has exactly when every face of its giraffe is covered, and which holds just the stars earned. **No claim can say what a view draws, so that the page shows the tag for the game in play is only tested.**
-- Recording a game keeps the greater of that giraffe's best stars and those just earned, and leaves the other giraffes alone. So it never loses a star, or adds one while wood shows. **It replaces that giraffe's saved moves, and that no tab saves an old game over a newer one is only tested.** The compiler checks that only `progress.save` writes to storage. **That its one line records the game in play is only tested,** and stars that are read back from storage are trusted.
+
+**Saving, and choosing an order**
+
+- A game always has its own giraffe's or order's puzzle. Recording it keeps the greater of that one's best stars and those just earned, and leaves all other stars alone. So it never loses a star, adds one while wood shows, or credits one to another.
+- Recording a game replaces its own saved moves. The only others that it touches are those of an order that's pushed out of the ten most recently changed, and no order outside those ten has any. A game whose moves are as they were saved pushes none out.
+- Opening a giraffe or an order changes no moves or stars, and doesn't reorder the ten. An order becomes the last opened of all and of its grade, and the other grades keep theirs.
+- Of what's read from a save, stars from 0 to 3 are kept and any others count as none. The five giraffes keep their moves, and an order keeps all of its own or none. If any of that is dropped, the save is marked as damaged. **That an undamaged save reads back whole, what's recovered from damaged text, and that the page then says so, are only tested.**
+- The compiler checks that only `progress.save` and `progress.visit` write to storage. **That they record the game in play, and that no tab saves an old game over a newer one, are only tested.** Two tabs that save within a few milliseconds can still lose one's change, since a browser has no lock on its storage.
+- Given the orders that have a star, the next customer is the one that the rule names. **Finding those orders, and the sum on the shelf, are only tested.**
 
 ## What's checked on every move
 
@@ -107,16 +115,19 @@ The code proposes a result, and the move is refused unless these hold. What's pr
 - Random play is compared with a plain model, in rules/model.tests. Each placing, fold, opening, cut and taping has to be refused exactly when the model refuses it, and otherwise leave the paper in a way that the model allows. A pick may offer nothing only if the model has no move for it.
 - Which way the sheet is turned, that it hangs clear when it's lifted, and that each tool asks for the right move.
 - That every giraffe can be wrapped for three stars, that its limit is two more than its par, and that hints finish the job after random play.
+- The orders. Each of the 600 is checked against its grade's rules, has a sheet of its own, and is wrapped for three stars both with the player's tools and by hints. That hints finish from any position is tested on random play. A checksum of all their toys, sheets and answers stops a change that would spoil saved games.
 - The drawing, the pointer, touch, the keys, undo and saving, that a saved game comes back as it was left, and that a flap lands on top. Page tests play in Chromium, and read back the figures, the tag, the saved stars and some pixels of both canvases.
+
+An order is designed when it's opened, by a search that its grade and number seed. That was timed by hand in Chromium for all 600: the slowest opened in 0.12 s, and in 0.26 s with 1,000 saved moves.
 
 ## The code
 
 | In site/src | What it has |
 |-|-|
-| rules/ | The game, in whole numbers, with nearly all the claims. Start at wrapping.stet, and then read moves.stet |
+| rules/ | The game, in whole numbers, with nearly all the claims. Start at wrapping.stet, and then read moves.stet. walk_ins.stet makes the orders |
 | scene/ | The camera, the swing of a flap, and what the pointer is on |
 | paint/ | The drawing on the two canvases |
-| state/ | The game in play, its animations and what's saved. progress.stet has the claims about saved stars |
+| state/ | The game in play, its animations and what's saved. progress.stet has the claims about saving |
 | views/ | The markup and its handlers |
 
-It uses Stet's look, icons, tabs, dialog, shortcuts, extra/gestures and extra/undo. It leaves out toasts, since a refusal has to stay for as long as its tear is marked, and tooltips, since the game's buttons all have words on them.
+It uses Stet's look, icons, tabs, dialog, shortcuts, extra/gestures and extra/undo. It leaves out toasts, since a refusal has to stay for as long as its tear is marked and news of lost work until it's been read, and tooltips, since the game's buttons all have words on them.
