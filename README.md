@@ -3,7 +3,7 @@
 A folding puzzle on a 2D canvas. The shop has one oddly cut sheet left, and the present is a giraffe made of cubes. There are five giraffes, each with its own sheet, and 600 walk-in orders.
 
 1. **Place.** Pick the square and the face that touch first, and turn the sheet.
-2. **Cut.** Drag along the grid of the green mat to slit the paper. Pick part of a slit to tape that part up.
+2. **Cut.** Drag along the grid of the green mat to slit the paper. Pick part of a slit to tape that part up, or press "Tape all".
 3. **Fold.** Pick a pale flap, on the giraffe or on the mat. Pick it again to open it.
 
 Drag the giraffe to look around it. When no wood shows, the parcel gets a bow and a spin. That earns one star, leaving no flap loose earns another, and keeping the slits to par earns the third. Hint offers a next move, and the ? button lists the keys.
@@ -14,6 +14,10 @@ It's written in Stet, whose pages are experimental. It has been tried only in Ch
     stet prove --thorough
     stet test --thorough --scripts    # the page tests need Chromium
     stet release                      # writes the site to site/dist
+
+## An open question
+
+What should "Tape all" do with a slit whose two sides have been pulled apart, as most are on a wrapped parcel? The ticket has it mend every slit and move no paper, but tape there would join squares that don't meet, which is a tear. For now it leaves that slit as it is, mends the others, and says why some are left. It could instead refuse the whole press, and saved games wouldn't be affected.
 
 ## The rules
 
@@ -26,10 +30,12 @@ These are from SPEC.md.
 These are the owner's too.
 
 - Paper doesn't block paper, so a square can be opened from under another.
-- Tape mends one square's length at a time, where the two sides meet. In the middle of a slit it leaves two.
+- A pick tapes one square's length at a time, where the two sides meet. In the middle of a slit it leaves two.
 - A pick takes the nearest hinge, and shows its tear even if one farther off would work. The other fold is made by picking a square next to its hinge.
 - Start over doesn't ask first. The stars stay.
 - Paper that lies print inward counts as cover.
+- "Tape all" mends the slits in one press, placed or not, and never moves or cuts any paper. It's under the mat while Cut is chosen, and is disabled when there's no slit. A press is one change, so one Undo gives back exactly the game that was there before.
+- On a phone, the heading and its blurb are above the giraffe.
 
 These were decided here.
 
@@ -39,6 +45,7 @@ These were decided here.
 - Only where a flap lands matters. It may pass through wood or paper on its way, and it lands on top. Loose flaps may cross each other.
 - The horns and the tail are decoration, and lie flat under the paper.
 - Moving the sheet opens its folds, and keeps its slits.
+- "Tape all" leaves a slit at its full length if its sides are apart anywhere along it, and the page says so. A press that mends nothing isn't a change.
 
 ### Walk-ins
 
