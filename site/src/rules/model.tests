@@ -204,6 +204,22 @@ pub fn Model.after(self, move: Move) -> List<Model> {
   }
 }
 
+// "Tape all" leaves a joint cut only if, following its slit either way, the sides come apart.
+pub fn Model.all_taped(self) -> Model {
+  Model { ..self, cuts: @cuts.filter(joint => @opens_along(joint, 1) or @opens_along(joint, -1)) }
+}
+
+fn Model.opens_along(self, joint: Joint, way: Int) -> Bool {
+  Square { column, row } = joint.first
+  next = if joint == below(column, row) {
+    below(column + way, row)
+  } else {
+    right_of(column, row + way)
+  }
+
+  @cuts.has(joint) and (@is_parted(joint) or @opens_along(next, way))
+}
+
 fn Model.is_on_wood(self, square: Square) -> Bool { @cubes_against(@paper[square]) == 1 }
 
 fn Model.hinges(self) -> List<Step> {

@@ -29,6 +29,20 @@ fn continues(joint: Joint, other: Joint) -> Bool {
   }
 }
 
+// Every joint of each slit that has one of these joints.
+pub fn slits_through(cuts: [Joint], joints: [Joint]) -> List<Joint> {
+  var found: List<Joint> = joints
+  while cuts.first_where(joint => not found.has(joint) and adjoins(found, joint)) is some(next) {
+    found.push(next)
+  }
+
+  found
+}
+
+fn adjoins(joints: [Joint], joint: Joint) -> Bool {
+  joints.any(other => continues(joint, other) or continues(other, joint))
+}
+
 // The line of the grid that a joint is on, and how far along that line it is.
 spec fn line_of(joint: Joint) -> (Bool, Int) {
   is_upright = joint.first.row == joint.second.row

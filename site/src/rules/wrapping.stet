@@ -74,6 +74,9 @@ pub fn Wrapping.with_sheet(self, sheet: Sheet) -> Wrapping {
   Wrapping(@toy, sheet, copy @poses, @pin)
 }
 
+// The cut joints whose two sides don't meet.
+pub fn Wrapping.parted_joints(self) -> List<Joint> { torn_joints(@poses, []) }
+
 fn torn_joints(poses: Poses, cuts: [Joint]) -> List<Joint> {
   claim result.is_empty() == is_untorn(poses, cuts)
   claim every joint in result { not cuts.has(joint) }
