@@ -150,9 +150,10 @@ canvas { position: absolute; inset: 0; width: 100%; height: 100%; border-radius:
   background: #1f5a51;
 }
 
-.mat footer { display: flex; align-items: center; justify-content: center; gap: 1rem; background: var(--pine); color: #fff }
+.mat footer { display: flex; align-items: center; justify-content: center; gap: 1rem; padding-inline: 0.75rem; background: var(--pine); color: #fff }
+.legend { display: flex; flex-wrap: wrap; gap: 0 1rem }
 .mat footer span { display: inline-flex; align-items: center; gap: 0.4rem; font-size: 0.85rem }
-.mat footer button { background: var(--cream); color: var(--pine) }
+.mat footer button { flex: none; background: var(--cream); color: var(--pine) }
 .mat i { width: 0.9rem; height: 0.9rem; border: 1px solid #fff; border-radius: 3px }
 .mat .loose { box-shadow: inset 0 0 0 1rem rgb(255 252 245 / 0.72) }
 

@@ -1,7 +1,10 @@
 // What a player does and sees, for the page tests.
 import test_tabs { BrowserTab, TestColor, css, open_tab, wait }
+import ./rules/jobs { Job }
 import ./rules/moves
+import ./rules/orders { Order }
 import ./rules/presents { Present }
+import ./rules/walk_ins { puzzle_for }
 import ./rules/wrapping { Wrapping }
 import ./scene/aim { Plan }
 import ./scene/camera { Camera, Focus, Orbit }
@@ -25,9 +28,9 @@ fn size_of(tab: BrowserTab, canvas: Str) -> Spot {
   Spot { x: box.width, y: box.height }
 }
 
-// The pixel of the mat that's this many squares across and down the calf's sheet.
-pub fn on_mat(tab: BrowserTab, across: F64, down: F64) -> Spot {
-  Plan { corner, scale } = Plan(Present.calf.puzzle().sheet, size_of(tab, "#mat"))
+// The pixel of the mat that's this many squares across and down a job's sheet.
+pub fn on_mat(tab: BrowserTab, across: F64, down: F64, job: Job = :present(:calf)) -> Spot {
+  Plan { corner, scale } = Plan(job.puzzle().sheet, size_of(tab, "#mat"))
   Spot { x: corner.x + across * scale, y: corner.y + down * scale }
 }
 
@@ -83,6 +86,12 @@ pub fn place_on_ring(tab: BrowserTab) -> Wrapping {
   puzzle = Present.calf.puzzle()
   press_stage(tab, on_stage(tab, puzzle.start(), 2.0, 1.0, 0.5))
   moves.after(puzzle.start(), :place(puzzle.touch))
+}
+
+pub fn pick_ring(tab: BrowserTab, order: Order) {
+  puzzle = puzzle_for(order)
+  Vector { x, y, z } = Vector.at(puzzle.touch.face.cube)
+  press_stage(tab, on_stage(tab, puzzle.start(), x, y, z + 0.5))
 }
 
 pub fn cut_penciled_slits(tab: BrowserTab) {

@@ -7,6 +7,7 @@ import ../rules/moves { Move }
 import ../rules/orders { Grade }
 import ../rules/sheet { Joint }
 import ../rules/tally
+import ../rules/taping
 import ../rules/tools { Preview, Target, Tool }
 import ../rules/toy { Face }
 import ../rules/wrapping { Wrapping }
@@ -136,6 +137,11 @@ pub fn make(move: Move) {
   }
 
   go_to(next)
+}
+
+pub fn tape_all() {
+  go_to(taping.all_taped(@attempt))
+  if not @wrapping.sheet.cuts.is_empty() { @notice = :refused(words.for_slits_left, []) }
 }
 
 pub fn start_over() {

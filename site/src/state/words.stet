@@ -18,6 +18,8 @@ pub table for_refusal(refusal: Refusal) -> Str {
   :missed           => "There's no paper there."
 }
 
+pub const for_slits_left = "Slits whose sides don't meet were left as they are. To tape those, open the folds that parted them, or lift the sheet off."
+
 pub table for_hint(move: Move) -> Str {
   :hold(_) or :place(_)  => "The shopkeeper would lay the sheet flat, with the yellow square on the yellow face."
   :cut(_)                => "The shopkeeper would cut along the yellow line."

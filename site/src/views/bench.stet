@@ -17,6 +17,7 @@ pub view Bench() {
       <div class="window"><Mat/></div>
       <footer>
         if game.tool == :place { <SheetButtons/> } else { <Legend/> }
+        if game.tool == :cut { <TapeAllButton/> }
       </footer>
     </div>
     <Actions/>
@@ -60,10 +61,18 @@ view SheetButtons() {
   </button>
 }
 
+view TapeAllButton() {
+  <button disabled={game.wrapping.sheet.cuts.is_empty()} on.click={game.tape_all()}>
+    <Icon name={icons.bandage}/>"Tape all"
+  </button>
+}
+
 view Legend() {
   color = game.look.print.broad
 
-  <span><i style.background-color={color}></i>"On the wood"</span>
-  <span><i class="loose" style.background-color={color}></i>"Loose"</span>
-  <span><Icon name={icons.squares_unite}/>"Doubled"</span>
+  <div class="legend">
+    <span><i style.background-color={color}></i>"On the wood"</span>
+    <span><i class="loose" style.background-color={color}></i>"Loose"</span>
+    <span><Icon name={icons.squares_unite}/>"Doubled"</span>
+  </div>
 }

@@ -40,7 +40,8 @@ view Instructions() {
     <li>
       <b>"Cut. "</b>
       "Drag along the mat's grid to free the flaps around the neck and legs. You have only a few "
-      "slits, but each may be as long as you like."
+      "slits, but each may be as long as you like. “Tape all”, under the mat, mends every slit "
+      "whose sides still meet, and leaves the sheet as it lies."
     </li>
     <li>
       <b>"Fold. "</b>

@@ -1,7 +1,7 @@
 import test_tabs { BrowserTab, css, open_tab, role }
 import ../player {
   counts, enter_number, heading, is_untouched, on_stage, open_order, open_shop, order_stars,
-  press_stage, says, settle, stage_color, star_sum, take_hint, visit, wrap_by_hints,
+  pick_ring, says, settle, stage_color, star_sum, take_hint, visit, wrap_by_hints,
 }
 import ../rules/sheet { Joint }
 import ../rules/walk_ins { puzzle_for }
@@ -11,12 +11,6 @@ import ../scene/vector { Spot, Vector }
 with test_tabs
 
 const easy_1 = Order { grade: :easy, number: 1 }
-
-fn pick_ring(tab: BrowserTab, order: Order) {
-  puzzle = puzzle_for(order)
-  Vector { x, y, z } = Vector.at(puzzle.touch.face.cube)
-  press_stage(tab, on_stage(tab, puzzle.start(), x, y, z + 0.5))
-}
 
 test "the first walk-in is placed by its ring, and wrapped by hints" {
   set_time_limit(3m)

@@ -1,0 +1,183 @@
+import test_tabs { BrowserTab, css }
+import ../player {
+  counts, cut_penciled_slits, is_dark, mat_color, on_mat, open_order, open_shop, order_stars,
+  pick_ring, pick_square, place_on_ring, says, settle, star_sum, take_hint, visit, wrap_by_hints,
+}
+import ../rules/orders { Order }
+import ../scene/vector { Spot }
+
+with test_tabs
+
+const easy_1 = Order { grade: :easy, number: 1 }
+
+fn saved(tab: BrowserTab) -> Text? { tab.stored(:local, "progress") }
+
+// How each square's length of the calf's penciled lines is drawn, going by a dash and a gap.
+fn penciled_lines(tab: BrowserTab) -> List<Text> {
+  tab.hover("Hint")
+  settle()
+  [(7.0, 3.98), (8.0, 3.98), (2.0, 7.98), (3.0, 7.98), (4.0, 7.98)].map(((left, down)) => {
+    match (is_dark(mat_color(tab, left + 0.625, down)), is_dark(mat_color(tab, left + 0.5, down))) {
+      (true, true) => "cut"
+      (true, false) => "dashed"
+      else => "plain"
+    }
+  })
+}
+
+fn open_sharp_shop() -> BrowserTab {
+  tab = open_shop()
+  tab.resize(1280, 800, pixel_ratio: 3.0)
+  settle()
+  tab
+}
+
+test "Tape all comes with the scissors, and mends a sheet that isn't placed" {
+  set_time_limit(3m)
+  tab = open_sharp_shop()
+  tab.click("Cut")
+  expect tab.is_disabled("Tape all")
+  cut_penciled_slits(tab)
+  expect counts(tab)[3] == "2 of 4" and penciled_lines(tab).all(line => line == "cut")
+  tab.click("Tape all")
+  expect counts(tab) == ["38 of 38", "0", "40", "0 of 4"] and tab.is_disabled("Tape all")
+  expect penciled_lines(tab).all(line => line == "dashed")
+  for tool in ["Place", "Fold", "Cut"] {
+    tab.click(tool)
+    expect tab.is_visible("Tape all") == (tool == "Cut")
+  }
+}
+
+test "a press leaves the sheet placed, and is one step to undo and redo" {
+  set_time_limit(3m)
+  tab = open_sharp_shop()
+  _ = place_on_ring(tab)
+  cut_penciled_slits(tab)
+  before = saved(tab)
+  tab.click("Tape all")
+  expect counts(tab) == ["29 of 38", "0", "31", "0 of 4"] and not says(tab, "don't meet")
+  expect tab.attribute("Cut", "aria-pressed") == "true"
+  tab.click("Hint")
+  expect says(tab, "cut along the yellow line")
+  tab.click("Undo")
+  expect counts(tab) == ["29 of 38", "0", "31", "2 of 4"] and saved(tab) == before
+  expect penciled_lines(tab).all(line => line == "cut")
+  tab.click("Redo")
+  expect counts(tab) == ["29 of 38", "0", "31", "0 of 4"] and tab.is_disabled("Redo")
+}
+
+test "a press leaves the folds" {
+  tab = open_shop()
+  _ = place_on_ring(tab)
+  cut_penciled_slits(tab)
+  tab.click("Fold")
+  pick_square(tab, 7, 0)
+  expect counts(tab) == ["27 of 38", "0", "29", "2 of 4"]
+  for button in ["Cut", "Tape all"] { tab.click(button) }
+  expect counts(tab) == ["27 of 38", "0", "29", "0 of 4"]
+}
+
+test "a slit that a fold has pulled apart is left, and the page says why" {
+  tab = open_shop()
+  _ = place_on_ring(tab)
+  cut_penciled_slits(tab)
+  tab.click("Fold")
+  pick_square(tab, 7, 6)
+  tab.click("Cut")
+
+  // The second press has nothing to mend, so it isn't a step.
+  for _ in 0..2 {
+    tab.click("Tape all")
+    expect counts(tab) == ["25 of 38", "0", "27", "1 of 4"] and says(tab, "don't meet")
+  }
+
+  tab.click("Undo")
+  expect counts(tab) == ["25 of 38", "0", "27", "2 of 4"] and not says(tab, "don't meet")
+  tab.click("Fold")
+  pick_square(tab, 7, 6)
+  for button in ["Cut", "Tape all"] { tab.click(button) }
+  expect counts(tab) == ["29 of 38", "0", "31", "0 of 4"]
+}
+
+fn snip_easy_1_below(tab: BrowserTab, column: F64, row: F64) {
+  Spot { x, y } = on_mat(tab, column + 0.5, row + 1.0, job: :order(easy_1))
+  tab.point_at(css("#mat"), x, y)
+  tab.pointer_down()
+  tab.pointer_up()
+}
+
+test "a press gives back the whole limit" {
+  tab = open_shop()
+  visit(tab, "Walk-ins")
+  pick_ring(tab, easy_1)
+  tab.click("Cut")
+  for (column, row) in [(5.0, 4.0), (1.0, 5.0), (5.0, 6.0), (1.0, 7.0)] {
+    snip_easy_1_below(tab, column, row)
+  }
+
+  snip_easy_1_below(tab, 3.0, 8.0)
+  expect counts(tab)[3] == "4 of 4" and says(tab, "one slit too many")
+  tab.click("Tape all")
+  snip_easy_1_below(tab, 3.0, 8.0)
+  expect counts(tab)[3] == "1 of 4" and counts(tab)[0] == "27 of 34"
+}
+
+test "a press by keyboard is saved, and shared with another tab" {
+  set_time_limit(3m)
+  (other, tab) = (open_shop(), open_shop())
+  for player in [other, tab] { open_order(player, "Medium", 7) }
+  for _ in 0..4 { take_hint(tab) }
+  expect counts(other)[3] == "3 of 5"
+  tab.focus(css("#mat"))
+  tab.press("tab")
+  expect tab.is_focused("Tape all")
+  tab.press("enter")
+
+  // The keys still work, though the button that had the focus is now disabled.
+  tab.press("ctrl+z")
+  expect counts(other)[3] == "3 of 5"
+  tab.press("ctrl+shift+z")
+  for player in [other, tab] {
+    expect counts(player)[0] == "54 of 58" and counts(player)[3] == "0 of 5"
+    player.reload()
+    expect counts(player)[0] == "54 of 58" and counts(player)[3] == "0 of 5"
+    expect not player.is_visible(css(".lost-work"))
+    player.click("Hint")
+    expect says(player, "cut along the yellow line")
+  }
+}
+
+test "a finished parcel's slits are mended only once it's lifted off, and its stars stay" {
+  set_time_limit(3m)
+  tab = open_shop()
+  visit(tab, "Walk-ins")
+  wrap_by_hints(tab)
+  before = saved(tab)
+  for button in ["Cut", "Tape all"] { tab.click(button) }
+  expect says(tab, "don't meet") and tab.is_visible("Wrapped!") and saved(tab) == before
+
+  for button in ["Place", "Lift off"] { tab.click(button) }
+  expect counts(tab)[3] == "2 of 4"
+  for button in ["Cut", "Tape all"] { tab.click(button) }
+  expect counts(tab)[3] == "0 of 4" and order_stars(tab) == "★★★" and star_sum(tab) == "★ 3"
+}
+
+test "the button is under the mat, with the legend beside it, at any width" {
+  tab = open_shop()
+  open_order(tab, "Hard", 2)
+  tab.click("Cut")
+  for width in [340, 390, 870, 1280] {
+    tab.resize(width, 800)
+    (mat, button) = (tab.bounding_box(css("#mat")), tab.bounding_box("Tape all"))
+    legend = tab.bounding_box(css(".legend"))
+    expect button.y >= mat.y + mat.height and button.x + button.width <= mat.x + mat.width
+    expect legend.y >= mat.y + mat.height and mat.x <= legend.x <= button.x - legend.width
+    expect not tab.overflows_horizontally(css("html"))
+  }
+}
+
+test "How to play mentions the button" {
+  tab = open_shop()
+  tab.click("How to play")
+  expect tab.has_text(css(".help"), "Tape all")
+}
