@@ -211,7 +211,7 @@ canvas { position: absolute; inset: 0; width: 100%; height: 100%; border-radius:
   .shelf .name { position: absolute; width: 1px; overflow: hidden; clip-path: inset(50%) }
 }
 
-/* On a phone, the bench goes below the counter. */
+/* On a phone, the bench goes below the counter, but its heading goes above. */
 @media (max-width: 54rem) {
   .shop { height: auto; gap: 0.5rem; padding: 0.4rem 0.6rem 1rem }
   .shop > header { flex-wrap: wrap; justify-content: space-between; row-gap: 0.1rem }
@@ -220,7 +220,7 @@ canvas { position: absolute; inset: 0; width: 100%; height: 100%; border-radius:
   .shelf [role="tab"] { flex: 1; padding-inline: 0 }
   .order-book { justify-content: space-between; column-gap: 0.5rem }
   .order-book [role="alert"] { order: 1; width: 100% }
-  .floor { grid-template: auto auto / minmax(0, 1fr); gap: 0.6rem }
+  .floor { grid-template: none / minmax(0, 1fr); gap: 0.6rem }
 
   .counter { grid-template-rows: auto min(85vw, 60svh) auto auto }
   .counts { position: static; order: -1; display: flex; justify-content: space-between; gap: 0.3rem; padding: 2rem 0.75rem 0 }
@@ -233,6 +233,7 @@ canvas { position: absolute; inset: 0; width: 100%; height: 100%; border-radius:
   .gift-tag::before { display: none }
   .gift-tag ul { width: fit-content; margin-inline: auto }
 
-  .bench hgroup { order: 1 }
+  .bench { display: contents }
+  .bench hgroup { order: -1 }
   .mat { flex: none; grid-template-rows: min(92vw, 75svh) 3.5rem }
 }

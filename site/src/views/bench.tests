@@ -176,6 +176,19 @@ test "the button is under the mat, with the legend beside it, at any width" {
   }
 }
 
+test "the heading is above the giraffe on a phone, and beside it in a wide window" {
+  tab = open_shop()
+  tab.resize(390, 800)
+  open_order(tab, "Hard", 2)
+  (title, blurb) = (tab.bounding_box(css("hgroup h2")), tab.bounding_box(css("hgroup p")))
+  expect 0.0 <= title.y < blurb.y and blurb.y + blurb.height <= 800.0
+  expect blurb.y + blurb.height <= tab.bounding_box(css(".counter")).y
+
+  tab.resize(1280, 800)
+  (beside, counter) = (tab.bounding_box(css("hgroup h2")), tab.bounding_box(css(".counter")))
+  expect beside.y == counter.y and beside.x > counter.x + counter.width
+}
+
 test "How to play mentions the button" {
   tab = open_shop()
   tab.click("How to play")
