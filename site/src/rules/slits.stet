@@ -31,6 +31,14 @@ fn continues(joint: Joint, other: Joint) -> Bool {
 
 // Every joint of each slit that has one of these joints.
 pub fn slits_through(cuts: [Joint], joints: [Joint]) -> List<Joint> {
+  proved require every joint in joints { cuts.has(joint) }
+  claim every joint in joints { result.has(joint) }
+  claim every joint in result {
+    cuts.has(joint) and any other in joints { are_in_one_slit(cuts, joint, other) }
+  }
+
+  claim has_whole_slits(cuts, result)
+
   var found: List<Joint> = joints
   while cuts.first_where(joint => not found.has(joint) and adjoins(found, joint)) is some(next) {
     found.push(next)
@@ -62,9 +70,31 @@ pub spec fn slit_starts(cuts: [Joint]) -> [Joint] {
 }
 
 // Two joints are in one slit if they're on one line, and it's cut all the way between them.
-spec fn are_in_one_slit(cuts: [Joint], a: Joint, b: Joint) -> Bool {
+pub spec fn are_in_one_slit(cuts: [Joint], a: Joint, b: Joint) -> Bool {
   (low, high) = (min(place_of(a), place_of(b)), max(place_of(a), place_of(b)))
   line_of(a) == line_of(b) and every at in low..high + 1 { is_cut_at(cuts, line_of(a), at) }
+}
+
+// Whether `part` has all of a slit, if it has any of it.
+pub spec fn has_whole_slits(cuts: [Joint], part: [Joint]) -> Bool {
+  every a in cuts {
+    every b in cuts {
+      if line_of(a) == line_of(b) and place_of(b) == place_of(a) + 1 { part.has(a) == part.has(b) }
+    }
+  }
+}
+
+pub spec fn ends_a_slit(cuts: [Joint], joint: Joint) -> Bool {
+  not is_cut_at(cuts, line_of(joint), place_of(joint) + 1)
+}
+
+// Taking the last joint off a slit starts no new one.
+pub proof fn shortening_adds_no_slit(cuts: [Joint], last: Joint, rest: [Joint]) {
+  require ends_a_slit(cuts, last) and rest.all_distinct(joint => joint)
+  require every joint: Joint { rest.has(joint) == (cuts.has(joint) and joint != last) }
+  claim slit_starts(rest).size <= slit_starts(cuts).size
+
+  pigeonhole(slit_starts(rest), joint => joint, slit_starts(cuts))
 }
 
 // What's counted is exactly one joint from each slit.

@@ -22,6 +22,12 @@ spec fn are_parted(first: Square, a: Pose, second: Square, b: Pose) -> Bool {
     or (second.column == first.column and second.row == first.row + 1 and not meet_end_to_end(a, b))
 }
 
+pub spec fn is_parted(poses: Poses, joint: Joint) -> Bool {
+  poses.get(joint.first) is some(a)
+    and poses.get(joint.second) is some(b)
+    and are_parted(joint.first, a, joint.second, b)
+}
+
 // Whether there's at least one of these joints, and none of them is slit.
 pub spec fn are_whole(joints: [Joint], cuts: [Joint]) -> Bool {
   not joints.is_empty() and every joint in joints { not cuts.has(joint) }
@@ -75,14 +81,25 @@ pub fn Wrapping.with_sheet(self, sheet: Sheet) -> Wrapping {
 }
 
 // The cut joints whose two sides don't meet.
-pub fn Wrapping.parted_joints(self) -> List<Joint> { torn_joints(@poses, []) }
+pub fn Wrapping.parted_joints(self) -> List<Joint> {
+  claim every joint: Joint { result.has(joint) == is_parted(@poses, joint) }
+
+  torn_joints(@poses, [])
+}
 
 fn torn_joints(poses: Poses, cuts: [Joint]) -> List<Joint> {
   claim result.is_empty() == is_untorn(poses, cuts)
-  claim every joint in result { not cuts.has(joint) }
+  claim every joint: Joint {
+    result.has(joint) == (is_parted(poses, joint) and not cuts.has(joint))
+  }
 
   var torn = List<Joint>()
   for first, pose in poses {
+    invariant every joint: Joint {
+      torn.has(joint)
+        == (is_parted(poses, joint) and not cuts.has(joint) and not _rest.has(joint.first))
+    }
+
     right = Joint { first, second: first.beside(:right) }
     if poses.get(right.second) is some(other)
         and not pose.meets_on_right(other)
