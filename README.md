@@ -45,7 +45,7 @@ These were decided here.
 - Only where a flap lands matters. It may pass through wood or paper on its way, and it lands on top. Loose flaps may cross each other.
 - The horns and the tail are decoration, and lie flat under the paper.
 - Moving the sheet opens its folds, and keeps its slits.
-- "Tape all" leaves a slit at its full length if its sides are apart anywhere along it, and the page says so. A press that mends nothing isn't a change.
+- "Tape all" leaves a slit at its full length if its sides are apart anywhere along it, and the page says so. A press that mends nothing isn't a change. It's saved as the single tapes that it's made of, so a tab with the page from before the button can still follow the game.
 
 ### Walk-ins
 
@@ -87,6 +87,7 @@ These hold for any toy and any sheet. The proofs are about calls that return, an
 - No move changes the toy or the slit limit, or adds or removes paper. A refused move changes nothing.
 - Only a cut parts a joint and only tape mends one, each just where it was asked to, and neither moves any paper.
 - A cut is accepted unless it's off the paper, is a slit too many or takes a piece off. Tape is accepted unless it would break a rule in the next section.
+- "Tape all" is never refused, moves no paper and no pin, cuts nothing, and adds no slit. It leaves a slit only if its sides are apart somewhere, and then leaves all of it, so a sheet with no such slit ends up with none. **That the button does this, and that one Undo takes it back, are only tested.**
 - A tear is only ever reported at joints that are still whole, and only a cut is called a slit too many.
 - Placing puts the chosen square on the chosen face, print outward.
 - A flap is joined to the rest of the sheet only along the straight line of its crease. Folding or opening it moves nothing outside it, and never the pin. A fold puts the square beyond its hinge on the wood.
@@ -119,7 +120,7 @@ The code proposes a result, and the move is refused unless these hold. What's pr
 
 ## What's only tested
 
-- Random play is compared with a plain model, in rules/model.tests. Each placing, fold, opening, cut and taping has to be refused exactly when the model refuses it, and otherwise leave the paper in a way that the model allows. A pick may offer nothing only if the model has no move for it.
+- Random play is compared with a plain model, in rules/model.tests. Each placing, fold, opening, cut and taping has to be refused exactly when the model refuses it, and otherwise leave the paper in a way that the model allows. A pick may offer nothing only if the model has no move for it. "Tape all" has to leave the same slits as the model does.
 - Which way the sheet is turned, that it hangs clear when it's lifted, and that each tool asks for the right move.
 - That every giraffe can be wrapped for three stars, that its limit is two more than its par, and that hints finish the job after random play.
 - The orders. Each of the 600 is checked against its grade's rules, has a sheet of its own, and is wrapped for three stars both with the player's tools and by hints. That hints finish from any position is tested on random play. A checksum of all their toys, sheets and answers stops a change that would spoil saved games.
