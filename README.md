@@ -74,41 +74,49 @@ The sixth place on the shelf has three grades of order, each numbered 1 to 200. 
 
 ## What's proved
 
-These hold for any toy and any sheet. The proofs are about calls that return, and don't rule out a panic or a search that never ends.
+These hold for any toy and any sheet. A *joint* is the edge between two squares of paper, and a *hinge* is the joint at which a fold is made. The *pin* is in the square that touches first.
+
+The proofs are about the rules, and don't rule out a panic or a search that never ends. **That a pick, a key or a button asks for the right move, and that the page shows the right picture, figures and tag, are only tested.**
 
 **The paper**
 
 - Every square is in exactly one place. Its sides are at right angles, and its print isn't mirrored.
-- A square counts as lying on a face exactly when its four corners are that face's four corners, so one that stands on edge covers nothing. It lies on at most one outside face.
+- A square lies on a face exactly when its four corners are that face's four corners, so one that stands on edge covers nothing. It lies on at most one outside face.
 - Each straight run of cut joints counts as one slit.
 
 **The moves**
 
 - No move changes the toy or the slit limit, or adds or removes paper. A refused move changes nothing.
-- Only a cut parts a joint and only tape mends one, each just where it was asked to, and neither moves any paper.
-- A cut is accepted unless it's off the paper, is a slit too many or takes a piece off. Tape is accepted unless it would break a rule in the next section.
-- "Tape all" is never refused, moves no paper and no pin, cuts nothing, and adds no slit. It leaves a slit only if its sides are apart somewhere, and then leaves all of it, so a sheet with no such slit ends up with none. **That the button does this, and that one Undo takes it back, are only tested.**
-- A tear is only ever reported at joints that are still whole, and only a cut is called a slit too many.
+- Only a cut slits a joint, and only tape mends one. Each works just where it was asked to, and moves no paper.
+- A cut is accepted unless it's off the paper, is a slit too many or takes a piece off.
+- Tape is accepted unless the two sides don't meet, or it would split a slit in two and so go over the limit.
+- "Tape all" is never refused, moves no paper and no pin, cuts nothing, and adds no slit. It mends every slit whose sides meet all along, and mends a slit wholly or not at all. **That one Undo takes it back is only tested.**
+- A tear is never reported at a joint that's already slit.
 - Placing puts the chosen square on the chosen face, print outward.
-- A flap is joined to the rest of the sheet only along the straight line of its crease. Folding or opening it moves nothing outside it, and never the pin. A fold puts the square beyond its hinge on the wood.
-- A placing is accepted if the sheet can lie flat there, untorn and clear of the wood. So is folding or opening a flap of a placed sheet, if the flap can. The paper then lies just so. **Whether paper that has to ride up the wood is accepted, and where it goes, is only tested.**
-- With the Fold tool, what's offered for a square is a crease whose flap has that square, and what's offered for a face is a fold aimed at that face. Once the sheet is placed, only a tear or the wood can stop either.
-- If a loose square or a face has a fold that can be made, it's offered a fold. **That may be another one, which is then refused. That a square on the wood is offered a crease to open is only tested.**
+- A flap is joined to the rest of the sheet only along its straight crease. Folding or opening it moves no other paper, and never the pin. A fold puts the square just past the hinge on the wood.
+- A placing is accepted if the sheet can lie flat there, untorn and clear of the wood, and the sheet then lies flat. The same goes for folding or opening a flap of a placed sheet. **Whether paper that has to ride up the wood is accepted, and where it goes, is only tested.**
+
+**Picking with Fold**
+
+- Picking a square only ever offers to fold or open a flap that has that square, and picking a face only offers a fold aimed at that face. Once the sheet is placed, only a tear or the wood can stop that move.
+- A loose square is offered a fold if it's in a flap that can be folded down from where the paper leaves the wood.
+- A face that such a fold would cover should be offered one too. **That's proved only for a face right next to the hinge. One farther along the flap is offered nothing today, which is the bug in REVIEWS.md.**
+- **The fold that's offered may be refused, even if another would work. That a square on the wood is offered a crease to open is only tested.**
 
 **The score**
 
-- A toy's outside faces are exactly those with no cube against them. The bare ones are those with no square on them, the doubled ones have two or more, and the loose squares are those on no face.
-- The first star is earned exactly when no face is bare. Once it is, having no loose square earns one more, and having no more slits than that giraffe's par earns another. Neither of those needs the other.
-- The "Wrapped!" tag is drawn from a `Parcel`, which a game has exactly when every face of its giraffe is covered, and which holds just the stars earned. **No claim can say what a view draws, so that the page shows the tag for the game in play is only tested.**
+- A toy's outside faces are exactly those with no cube against them. The bare ones have no square on them, and the doubled ones have two or more. The loose squares are those on no face.
+- A game counts as wrapped, and earns its first star, exactly when no face is bare. It then earns one more for having no loose square, and one more for having no more slits than its par. Neither of those two needs the other.
 
 **Saving, and choosing an order**
 
-- A game always has its own giraffe's or order's puzzle. Recording it keeps the greater of that one's best stars and those just earned, and leaves all other stars alone. So it never loses a star, adds one while wood shows, or credits one to another.
-- Recording a game replaces its own saved moves. The only others that it touches are those of an order that's pushed out of the ten most recently changed, and no order outside those ten has any. A game whose moves are as they were saved pushes none out.
-- Opening a giraffe or an order changes no moves or stars, and doesn't reorder the ten. An order becomes the last opened of all and of its grade, and the other grades keep theirs.
-- Of what's read from a save, stars from 0 to 3 are kept and any others count as none. The five giraffes keep their moves, and an order keeps all of its own or none. If any of that is dropped, the save is marked as damaged. **That an undamaged save reads back whole, what's recovered from damaged text, and that the page then says so, are only tested.**
-- The compiler checks that only `progress.save` and `progress.visit` write to storage. **That they record the game in play, and that no tab saves an old game over a newer one, are only tested.** Two tabs that save within a few milliseconds can still lose one's change, since a browser has no lock on its storage.
-- Given the orders that have a star, the next customer is the one that the rule names. **Finding those orders, and the sum on the shelf, are only tested.**
+- A game always has its own giraffe's or order's puzzle.
+- Saving a game keeps the greater of its best stars and those just earned, and leaves all other stars alone. So it never loses a star, adds one while wood shows, or credits one to another giraffe or order.
+- Saving a game replaces its own moves. No other game loses any, except an order that's pushed out of the ten most recently changed. Saving a game whose moves haven't changed pushes none out.
+- Opening a giraffe or an order changes no moves or stars, and doesn't reorder the ten. An order becomes the last opened, both of all and of its grade, and the other grades keep theirs.
+- Once a save's text has been read, its stars from 0 to 3 are kept, and any others count as none. The five giraffes keep the moves that were read, and an order keeps all of its own or none. If any of that is dropped, the save is marked as damaged. **Reading the text, replaying its moves, and telling the player of a loss are only tested. So it isn't proved that a game comes back as it was left.**
+- The compiler checks that only `progress.save` and `progress.visit` write to storage. **That they save the game in play, and that no tab saves an old game over a newer one, are only tested.** If two tabs save within a few milliseconds, what one of them saved can be lost with no warning, since a browser has no lock on its storage.
+- Given the orders that have a star, "Next customer" is the one that its rule names. **Finding those orders, and the sum on the shelf, are only tested.**
 
 ## What's checked on every move
 
