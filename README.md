@@ -15,10 +15,6 @@ It's written in Stet, whose pages are experimental. It has been tried only in Ch
     stet test --thorough --scripts    # the page tests need Chromium
     stet release                      # writes the site to site/dist
 
-## An open question
-
-What should "Tape all" do with a slit whose two sides have been pulled apart, as most are on a wrapped parcel? The ticket has it mend every slit and move no paper, but tape there would join squares that don't meet, which is a tear. For now it leaves that slit as it is, mends the others, and says why some are left. It could instead refuse the whole press, and saved games wouldn't be affected.
-
 ## The rules
 
 These are from SPEC.md.
@@ -35,6 +31,7 @@ These are the owner's too.
 - Start over doesn't ask first. The stars stay.
 - Paper that lies print inward counts as cover.
 - "Tape all" mends the slits in one press, placed or not, and never moves or cuts any paper. It's under the mat while Cut is chosen, and is disabled when there's no slit. A press is one change, so one Undo gives back exactly the game that was there before.
+- "Tape all" leaves a slit whole if its sides are apart anywhere along it, mends the others, and says why.
 - On a phone, the heading and its blurb are above the giraffe.
 
 These were decided here.
@@ -45,7 +42,7 @@ These were decided here.
 - Only where a flap lands matters. It may pass through wood or paper on its way, and it lands on top. Loose flaps may cross each other.
 - The horns and the tail are decoration, and lie flat under the paper.
 - Moving the sheet opens its folds, and keeps its slits.
-- "Tape all" leaves a slit at its full length if its sides are apart anywhere along it, and the page says so. A press that mends nothing isn't a change. It's saved as the single tapes that it's made of, so a tab with the page from before the button can still follow the game.
+- A press of "Tape all" that mends nothing isn't a change. A press is saved as the single tapes that it's made of, so a tab with the page from before the button can still follow the game.
 
 ### Walk-ins
 
@@ -71,6 +68,12 @@ The sixth place on the shelf has three grades of order, each numbered 1 to 200. 
 - It keeps the moves of the five giraffes, and of the ten orders whose parcels changed most recently. Undo and Start over are changes. Looking at an order isn't one, and nor is a pick that changes nothing. Any other order opens untouched.
 - Tabs that show the same giraffe or order share one game. Undo lasts until a reload, a change of giraffe or order, another tab's move in that game, or the order's being pushed out of the ten.
 - A damaged save keeps what it can. An unreadable move costs that game's moves, and no stars. A move that can be read but is refused costs the moves from there on. Stars outside 0 to 3 count as none. The page says when something was lost, until that's dismissed, or until a reload that finds the save mended by later play.
+
+### Limits
+
+- Undo goes back 1,000 steps at most.
+- Picking a folded flap again may be refused, when another of its squares opens it.
+- Damage to the names in a save can cost that game its stars.
 
 ## What's proved
 
