@@ -39,8 +39,8 @@ pub fn point_on_mat(tab: BrowserTab, across: F64, down: F64) {
   tab.point_at(css("#mat"), x, y)
 }
 
-pub fn mat_color(tab: BrowserTab, across: F64, down: F64) -> TestColor {
-  Spot { x, y } = on_mat(tab, across, down)
+pub fn mat_color(tab: BrowserTab, across: F64, down: F64, job: Job = :present(:calf)) -> TestColor {
+  Spot { x, y } = on_mat(tab, across, down, job: job)
   tab.color_at(css("#mat"), x, y)
 }
 
@@ -51,9 +51,11 @@ pub fn stroke(tab: BrowserTab, from: (F64, F64), to: (F64, F64)) {
   tab.pointer_up()
 }
 
-pub fn pick_square(tab: BrowserTab, column: Int, row: Int) {
-  middle = (F64(column) + 0.5, F64(row) + 0.5)
-  stroke(tab, middle, middle)
+pub fn pick_square(tab: BrowserTab, column: Int, row: Int, job: Job = :present(:calf)) {
+  Spot { x, y } = on_mat(tab, F64(column) + 0.5, F64(row) + 0.5, job: job)
+  tab.point_at(css("#mat"), x, y)
+  tab.pointer_down()
+  tab.pointer_up()
 }
 
 // The pixel of the stage at which a point shows, once the toy has been turned by this many radians.
@@ -128,12 +130,14 @@ pub fn is_orange(color: TestColor) -> Bool {
   color.r > 200 and 100 < color.g < 160 and color.b < 60
 }
 
+pub fn is_lit(color: TestColor) -> Bool { color.r > 230 and color.g > 180 and color.b < 150 }
 pub fn is_dark(color: TestColor) -> Bool { color.a == 255 and color.r < 70 and color.g < 90 }
 
 pub fn is_golden(color: TestColor) -> Bool {
   color.a == 255 and color.r > color.g and color.g > color.b + 25
 }
 
+pub fn saved(tab: BrowserTab) -> Text? { tab.stored(:local, "progress") }
 pub fn heading(tab: BrowserTab) -> Text { tab.texts(css(".bench h2"))[0] }
 pub fn star_sum(tab: BrowserTab) -> Text { tab.texts(css(".shelf .sum"))[0] }
 pub fn order_stars(tab: BrowserTab) -> Text { tab.texts(css(".best .stars"))[0] }

@@ -1,7 +1,7 @@
 import test_tabs { BrowserTab, css }
 import ../player {
   counts, cut_penciled_slits, is_dark, mat_color, on_mat, open_order, open_shop, order_stars,
-  pick_ring, pick_square, place_on_ring, says, settle, star_sum, take_hint, visit, wrap_by_hints,
+  pick_ring, pick_square, place_on_ring, saved, says, settle, star_sum, take_hint, visit, wrap_by_hints,
 }
 import ../rules/orders { Order }
 import ../scene/vector { Spot }
@@ -9,8 +9,6 @@ import ../scene/vector { Spot }
 with test_tabs
 
 const easy_1 = Order { grade: :easy, number: 1 }
-
-fn saved(tab: BrowserTab) -> Text? { tab.stored(:local, "progress") }
 
 // How each square's length of the calf's penciled lines is drawn, going by a dash and a gap.
 fn penciled_lines(tab: BrowserTab) -> List<Text> {

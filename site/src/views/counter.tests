@@ -1,0 +1,124 @@
+// The shopkeeper's advice, as it's followed by hand.
+import test_tabs { BrowserTab, css }
+import ../player {
+  counts, is_lit, mat_color, on_stage, open_order, open_shop, order_stars, pick_square, press_stage,
+  saved, says, settle, take_hint,
+}
+import ../rules/jobs { Job }
+import ../rules/moves
+import ../rules/orders { Order }
+import ../rules/sheet { Square }
+import ../rules/tools { Preview }
+import ../rules/wrapping { Wrapping }
+import ../scene/frame { Frame }
+import ../scene/vector { Vector }
+
+with test_tabs
+
+const medium_1 = Job.order(Order { grade: :medium, number: 1 })
+
+// Takes hints in the page, and gives the wrapping that should result.
+fn take_hints(tab: BrowserTab, job: Job, count: Int) -> Wrapping {
+  puzzle = job.puzzle()
+  var wrapping = puzzle.start()
+  for _ in 0..count {
+    take_hint(tab)
+    wrapping = moves.after(wrapping, puzzle.hint(wrapping) else panic("there's more to do"))
+  }
+
+  wrapping
+}
+
+fn start_medium_1() -> (BrowserTab, Wrapping) {
+  tab = open_shop()
+  open_order(tab, "Medium", 1)
+  (tab, take_hints(tab, medium_1, 3))
+}
+
+fn shows_yellow(tab: BrowserTab, square: Square) -> Bool {
+  is_lit(mat_color(tab, F64(square.column) + 0.2, F64(square.row) + 0.2, job: medium_1))
+}
+
+fn pick_on_giraffe(tab: BrowserTab, wrapping: Wrapping, square: Square) {
+  Vector { x, y, z } = Frame.of(wrapping.poses[square]).center
+  settle()
+  press_stage(tab, on_stage(tab, wrapping, x, y, z))
+}
+
+// The cursor starts at the pin, and follows the paper.
+fn pick_by_keys(tab: BrowserTab, wrapping: Wrapping, square: Square) {
+  var keys: List<Text> = ["enter"], at = square
+  for step in reverse wrapping.sheet.walk(wrapping.pin, _ => true) {
+    if step.to() != at { continue }
+    keys.push(["right", "down", "left", "up"][Int(step.side)])
+    at = step.from
+  }
+
+  tab.focus(css("#mat"))
+  for key in reverse keys { tab.press(key) }
+}
+
+test "choosing Fold leaves a hint to fold showing, and choosing another tool doesn't" {
+  (tab, _) = start_medium_1()
+  lowest = Square { column: 6, row: 12 }
+  expect tab.attribute("Cut", "aria-pressed") == "true" and counts(tab)[0] == "34 of 42"
+  for button in ["Hint", "Fold"] { tab.click(button) }
+  expect says(tab, "fold the yellow flap") and shows_yellow(tab, lowest)
+  tab.click("Cut")
+  expect not tab.is_visible("Do it") and not shows_yellow(tab, lowest)
+}
+
+type Way = mat | giraffe | keys
+
+test "a pick of the yellow flap makes the hinted fold" {
+  set_time_limit(3m)
+  (way, column, row) = each(
+    (Way.mat, 6, 12),
+    (Way.mat, 7, 4),
+    (Way.mat, 4, 6),
+    (Way.giraffe, 6, 12),
+    (Way.keys, 6, 12),
+  )
+  (tab, slit) = start_medium_1()
+  take_hint(tab)
+  done = saved(tab)
+  for button in ["Undo", "Hint"] { tab.click(button) }
+  match way {
+    :mat => pick_square(tab, column, row, job: medium_1)
+    :giraffe => pick_on_giraffe(tab, slit, Square { column, row })
+    :keys => pick_by_keys(tab, slit, Square { column, row })
+  }
+
+  expect counts(tab)[0] == "33 of 42" and counts(tab)[2..] == ["39", "2 of 4"]
+  expect saved(tab) == done
+  tab.click("Undo")
+  expect counts(tab)[0] == "34 of 42"
+}
+
+test "with no hint showing, a pick takes the nearest hinge" {
+  (tab, _) = start_medium_1()
+  tab.click("Fold")
+  pick_square(tab, 6, 12, job: medium_1)
+  expect says(tab, "would tear") and counts(tab)[0] == "34 of 42"
+  pick_square(tab, 7, 4, job: medium_1)
+  expect counts(tab)[0] == "31 of 42" and counts(tab)[2] == "37"
+}
+
+test "picking the lowest square of each yellow flap earns three stars" {
+  set_time_limit(3m)
+  (tab, slit) = start_medium_1()
+  puzzle = medium_1.puzzle()
+  var wrapping = slit
+  tab.click("Fold")
+  for _ in 0..19 {
+    move = puzzle.hint(wrapping) else panic("there's more to do")
+    flap = Preview.of(wrapping, move).squares
+    lowest = flap.min_by(square => (-square.row, square.column)) else panic("a flap has squares")
+    tab.click("Hint")
+    pick_square(tab, lowest.column, lowest.row, job: medium_1)
+    expect not tab.is_visible(css(".advice.refused"))
+    wrapping = moves.after(wrapping, move)
+  }
+
+  expect order_stars(tab) == "★★★"
+}
