@@ -6,6 +6,7 @@ import ./pose { Pose }
 import ./sheet { Side, Step }
 import ./space { Direction }
 import ./tally { Tally }
+import ./tools { Preview, Target, Tool }
 import ./walk_ins { puzzle_for }
 import ./wrapping { Wrapping }
 
@@ -131,11 +132,27 @@ fn check_play(puzzle: Puzzle, whims: [Whim]) {
 
   check_against_corners(wrapping)
   for _ in 0..200 {
-    wrapping = moves.after(wrapping, puzzle.hint(wrapping) else break)
+    hint = puzzle.hint(wrapping) else break
+    check_by_hand(puzzle, wrapping, hint)
+    wrapping = moves.after(wrapping, hint)
   }
 
   expect puzzle.hint(wrapping) is none and Tally.of(wrapping).is_wrapped()
   expect tally.stars_for(wrapping, puzzle.par()).size == 3
+}
+
+// Picking what a hint lights has to do just what "Do it" does.
+fn check_by_hand(puzzle: Puzzle, wrapping: Wrapping, hint: Move) {
+  (lit, tool) = (Preview.of(wrapping, hint), Tool.that_makes(hint))
+  targets: List<Target> = match tool {
+    :place => []
+    :cut => [:joints(lit.snips)]
+    :fold => lit.squares.map(square => Target.square(square))
+  }
+
+  for target in targets {
+    expect puzzle.move_for(tool, wrapping, target, hint: hint) == hint
+  }
 }
 
 // A plain model, which knows a square and a face only by their four corners.

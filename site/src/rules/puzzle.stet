@@ -1,4 +1,5 @@
 // A toy and its sheet, with the shopkeeper's own way to wrap it, from which the hints come.
+import ./flaps { is_in_flap }
 import ./folding { Touch }
 import ./moves { Move }
 import ./sheet { Joint, Sheet, Square, Step }
@@ -38,7 +39,23 @@ pub fn Puzzle.start(self) -> Wrapping {
 }
 
 // If the turn is penciled in, a pick that brings the two rings together lays the sheet that way.
-pub fn Puzzle.move_for(self, tool: Tool, wrapping: Wrapping, target: Target) -> Move? {
+// `hint` is the one that's showing.
+pub fn Puzzle.move_for(
+  self,
+  tool: Tool,
+  wrapping: Wrapping,
+  target: Target,
+  hint: Move? = none,
+) -> Move? {
+  // Any square of the flap that a hint lights makes that fold, and a hint changes no other square's.
+  claim if tool == :fold and target is :square(square) {
+    if hint is some(:fold(hinge)) and is_in_flap(wrapping.sheet, hinge, square) {
+      result == hint
+    } else {
+      result == moves.for_square(wrapping, square)
+    }
+  }
+
   move = try tool.move_for(wrapping, target)
   is_on_ring = move is :place(touch) and touch.square == @touch.square and touch.face == @touch.face
   if is_on_ring and @marks.has(:turn) { :place(@touch) } else { move }
