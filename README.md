@@ -27,7 +27,8 @@ These are the owner's too.
 
 - Paper doesn't block paper, so a square can be opened from under another.
 - A pick tapes one square's length at a time, where the two sides meet. In the middle of a slit it leaves two.
-- A pick takes the nearest hinge, and shows its tear even if one farther off would work. The other fold is made by picking a square next to its hinge.
+- While a hint to fold is showing, picking any square of its yellow flap with Fold makes that fold. Choosing the tool that a hint needs leaves the hint showing.
+- Any other pick of a square takes the nearest hinge, and shows its tear even if one farther off would work. The other fold is made by picking a square next to its hinge.
 - Start over doesn't ask first. The stars stay.
 - Paper that lies print inward counts as cover.
 - "Tape all" mends the slits in one press, placed or not, and never moves or cuts any paper. It's under the mat while Cut is chosen, and is disabled when there's no slit. A press is one change, so one Undo gives back exactly the game that was there before.
@@ -101,6 +102,7 @@ The proofs are about the rules, and don't rule out a panic or a search that neve
 
 **Picking with Fold**
 
+- Given the hint that's showing, any square of its flap is offered the hinted fold, and no other square's pick changes. **That the page passes on its hint, and lights that flap, is only tested.** The rest of this list is about the other picks.
 - Picking a square only ever offers to fold or open a flap that has that square, and picking a face only offers a fold aimed at that face. Once the sheet is placed, only a tear or the wood can stop that move.
 - A loose square is offered a fold if it's in a flap that can be folded down from where the paper leaves the wood.
 - A face that such a fold would cover should be offered one too. **That's proved only for a face right next to the hinge. One farther along the flap is offered nothing today, which is the bug in REVIEWS.md.**

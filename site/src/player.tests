@@ -130,7 +130,6 @@ pub fn is_orange(color: TestColor) -> Bool {
   color.r > 200 and 100 < color.g < 160 and color.b < 60
 }
 
-pub fn is_lit(color: TestColor) -> Bool { color.r > 230 and color.g > 180 and color.b < 150 }
 pub fn is_dark(color: TestColor) -> Bool { color.a == 255 and color.r < 70 and color.g < 90 }
 
 pub fn is_golden(color: TestColor) -> Bool {

@@ -1,5 +1,5 @@
 // A toy and its sheet, with the shopkeeper's own way to wrap it, from which the hints come.
-import ./flaps { is_in_flap }
+import ./flaps { flap_beyond, is_in_flap }
 import ./folding { Touch }
 import ./moves { Move }
 import ./sheet { Joint, Sheet, Square, Step }
@@ -54,6 +54,10 @@ pub fn Puzzle.move_for(
     } else {
       result == moves.for_square(wrapping, square)
     }
+  }
+
+  if tool == :fold and target is :square(square) and hint is some(:fold(hinge)) {
+    if flap_beyond(wrapping.sheet, hinge).has(square) { return hint }
   }
 
   move = try tool.move_for(wrapping, target)

@@ -36,8 +36,10 @@ pub live look = Look.of(@job, @puzzle, @wrapping)
 
 live saved_moves = progress.played_on(@job)
 
+live hinted: Move? = if @notice is :hint(move) { move } else { none }
+
 live aimed_move = if @aimed is some(target) {
-  @puzzle.move_for(@tool, @wrapping, target)
+  @puzzle.move_for(@tool, @wrapping, target, hint: @hinted)
 } else {
   none
 }
@@ -108,7 +110,11 @@ fn open(chosen: Job) {
 pub fn choose_tool(chosen: Tool) {
   @tool = chosen
   @aimed = none
-  if @notice is not :refused(_, [_, ..]) { @notice = :quiet }
+  match @notice {
+    :refused(_, [_, ..]) => {}
+    :hint(move) if Tool.that_makes(move) == chosen => {}
+    else => @notice = :quiet
+  }
 }
 
 pub fn aim_at(target: Target?) {
@@ -119,7 +125,7 @@ pub fn use_tool_on(target: Target) { use(@tool, target) }
 
 pub fn use(chosen: Tool, target: Target) {
   @aimed = none
-  match @puzzle.move_for(chosen, @wrapping, target) {
+  match @puzzle.move_for(chosen, @wrapping, target, hint: @hinted) {
     some(move) => make(move)
     none => @notice = :refused(words.for_no_move(chosen, target, @wrapping), [])
   }

@@ -1,7 +1,7 @@
 // The shopkeeper's advice, as it's followed by hand.
-import test_tabs { BrowserTab, css }
+import test_tabs { BrowserTab, TestColor, css }
 import ../player {
-  counts, is_lit, mat_color, on_stage, open_order, open_shop, order_stars, pick_square, press_stage,
+  counts, mat_color, on_mat, on_stage, open_order, open_shop, order_stars, pick_square, press_stage,
   saved, says, settle, take_hint,
 }
 import ../rules/jobs { Job }
@@ -11,7 +11,7 @@ import ../rules/sheet { Square }
 import ../rules/tools { Preview }
 import ../rules/wrapping { Wrapping }
 import ../scene/frame { Frame }
-import ../scene/vector { Vector }
+import ../scene/vector { Spot, Vector }
 
 with test_tabs
 
@@ -35,8 +35,10 @@ fn start_medium_1() -> (BrowserTab, Wrapping) {
   (tab, take_hints(tab, medium_1, 3))
 }
 
-fn shows_yellow(tab: BrowserTab, square: Square) -> Bool {
-  is_lit(mat_color(tab, F64(square.column) + 0.2, F64(square.row) + 0.2, job: medium_1))
+fn mat_colors(tab: BrowserTab, wrapping: Wrapping) -> List<TestColor> {
+  wrapping.sheet.squares.map(
+    square => mat_color(tab, F64(square.column) + 0.2, F64(square.row) + 0.2, job: medium_1)
+  )
 }
 
 fn pick_on_giraffe(tab: BrowserTab, wrapping: Wrapping, square: Square) {
@@ -58,14 +60,30 @@ fn pick_by_keys(tab: BrowserTab, wrapping: Wrapping, square: Square) {
   for key in reverse keys { tab.press(key) }
 }
 
-test "choosing Fold leaves a hint to fold showing, and choosing another tool doesn't" {
-  (tab, _) = start_medium_1()
-  lowest = Square { column: 6, row: 12 }
+test "the yellow flap stays lit as Fold is chosen and it's pointed at, until another tool is" {
+  set_time_limit(3m)
+  (tab, slit) = start_medium_1()
   expect tab.attribute("Cut", "aria-pressed") == "true" and counts(tab)[0] == "34 of 42"
-  for button in ["Hint", "Fold"] { tab.click(button) }
-  expect says(tab, "fold the yellow flap") and shows_yellow(tab, lowest)
+  plain = mat_colors(tab, slit)
+  tab.click("Hint")
+  lit = mat_colors(tab, slit)
+  expect lit != plain
+  tab.click("Fold")
+  expect says(tab, "fold the yellow flap") and mat_colors(tab, slit) == lit
+  Spot { x, y } = on_mat(tab, 6.5, 12.5, job: medium_1)
+  tab.point_at(css("#mat"), x, y)
+  expect mat_colors(tab, slit) == lit
   tab.click("Cut")
-  expect not tab.is_visible("Do it") and not shows_yellow(tab, lowest)
+  expect not tab.is_visible("Do it") and mat_colors(tab, slit) == plain
+}
+
+test "choosing Place or Cut leaves its own hint showing too" {
+  tab = open_shop()
+  for (tool, words) in [("Place", "on the yellow face"), ("Cut", "along the yellow line")] {
+    for button in ["Fold", "Hint", tool] { tab.click(button) }
+    expect says(tab, words)
+    tab.click("Do it")
+  }
 }
 
 type Way = mat | giraffe | keys

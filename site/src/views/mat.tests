@@ -1,6 +1,6 @@
 import test_tabs { TestColor }
 import ../player {
-  counts, is_dark, is_lit, is_orange, mat_color, on_stage, open_shop, place_on_ring, point_on_mat,
+  counts, is_dark, is_orange, mat_color, on_stage, open_shop, place_on_ring, point_on_mat,
   stage_color,
 }
 import ../rules/presents { Present }
@@ -8,6 +8,7 @@ import ../rules/presents { Present }
 with test_tabs
 
 fn is_blue(color: TestColor) -> Bool { color.b > 180 and color.r < 80 }
+fn is_lit(color: TestColor) -> Bool { color.r > 230 and color.g > 180 and color.b < 150 }
 
 test "the pencil marks are where the answer needs them" {
   tab = open_shop()
