@@ -47,7 +47,8 @@ pub fn Puzzle.move_for(
   target: Target,
   hint: Move? = none,
 ) -> Move? {
-  // Any square of the flap that a hint lights makes that fold, and a hint changes no other square's.
+  // Any square of the flap that a hint lights makes that fold, and a hint changes no other
+  // square's.
   claim if tool == :fold and target is :square(square) {
     if hint is some(:fold(hinge)) and is_in_flap(wrapping.sheet, hinge, square) {
       result == hint

@@ -1,7 +1,8 @@
 import test_tabs { BrowserTab, css }
 import ../player {
   counts, cut_penciled_slits, is_dark, mat_color, on_mat, open_order, open_shop, order_stars,
-  pick_ring, pick_square, place_on_ring, saved, says, settle, star_sum, take_hint, visit, wrap_by_hints,
+  pick_ring, pick_square, place_on_ring, saved, says, settle, star_sum, take_hint, visit,
+  wrap_by_hints,
 }
 import ../rules/orders { Order }
 import ../scene/vector { Spot }

@@ -2,11 +2,12 @@
 import test_tabs { BrowserTab, TestColor, css }
 import ../player {
   counts, mat_color, on_mat, on_stage, open_order, open_shop, order_stars, pick_square, press_stage,
-  saved, says, settle, take_hint,
+  saved, says, settle, take_hint, visit,
 }
 import ../rules/jobs { Job }
 import ../rules/moves
 import ../rules/orders { Order }
+import ../rules/presents { Present }
 import ../rules/sheet { Square }
 import ../rules/tools { Preview }
 import ../rules/wrapping { Wrapping }
@@ -139,4 +140,24 @@ test "picking the lowest square of each yellow flap earns three stars" {
   }
 
   expect order_stars(tab) == "★★★"
+}
+
+test "Hint says to turn a sheet that's on the right face the wrong way round" {
+  set_time_limit(3m)
+  tab = open_shop()
+  visit(tab, "The Sleeper")
+  if each(false, true) {
+    tab.click("Hint")
+    expect says(tab, "would lay the sheet flat, with the yellow square on the yellow face.")
+  }
+
+  press_stage(tab, on_stage(tab, Present.sleepy.puzzle().start(), 2.0, 0.0, 0.5))
+  tab.click("Hint")
+  expect counts(tab)[0] == "27 of 30" and says(tab, "press “Turn sheet”")
+  for button in ["Turn sheet", "Hint"] { tab.click(button) }
+  expect counts(tab)[0] == "23 of 30" and says(tab, "cut along the yellow line")
+  for button in ["Turn sheet", "Hint"] { tab.click(button) }
+  expect counts(tab)[0] == "23 of 30" and says(tab, "press “Turn sheet”")
+  for button in ["Do it", "Hint"] { tab.click(button) }
+  expect says(tab, "cut along the yellow line")
 }
