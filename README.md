@@ -29,6 +29,8 @@ These are the owner's too.
 - A pick tapes one square's length at a time, where the two sides meet. In the middle of a slit it leaves two.
 - While a hint to fold is showing, picking any square of its yellow flap with Fold makes that fold. Choosing the tool that a hint needs leaves the hint showing.
 - Any other pick of a square takes the nearest hinge, and shows its tear even if one farther off would work. The other fold is made by picking a square next to its hinge.
+- When the pin is in the shopkeeper's square, on his face, and the turn is wrong, Hint says to press "Turn sheet". "Do it" lays the sheet right in one move.
+- A player who does by hand what Hint says gets the same parcel as by "Do it".
 - Start over doesn't ask first. The stars stay.
 - Paper that lies print inward counts as cover.
 - "Tape all" mends the slits in one press, placed or not, and never moves or cuts any paper. It's under the mat while Cut is chosen, and is disabled when there's no slit. A press is one change, so one Undo gives back exactly the game that was there before.
@@ -43,6 +45,7 @@ These were decided here.
 - Only where a flap lands matters. It may pass through wood or paper on its way, and it lands on top. Loose flaps may cross each other.
 - The horns and the tail are decoration, and lie flat under the paper.
 - Moving the sheet opens its folds, and keeps its slits.
+- Picking the face that Hint names doesn't turn the sheet, except on Easy. The next hint says how many times to press "Turn sheet".
 - A press of "Tape all" that mends nothing isn't a change. A press is saved as the single tapes that it's made of, so a tab with the page from before the button can still follow the game.
 
 ### Walk-ins
@@ -136,6 +139,7 @@ The code proposes a result, and the move is refused unless these hold. What's pr
 - Random play is compared with a plain model, in rules/model.tests. Each placing, fold, opening, cut and taping has to be refused exactly when the model refuses it, and otherwise leave the paper in a way that the model allows. A pick may offer nothing only if the model has no move for it. "Tape all" has to leave the same slits as the model does.
 - Which way the sheet is turned, that it hangs clear when it's lifted, and that each tool asks for the right move.
 - That every giraffe can be wrapped for three stars, that its limit is two more than its par, and that hints finish the job after random play.
+- That doing as Hint says ends as "Do it" does. Its words for placing are followed on every sheet from each wrong turn, and all its hints from random positions.
 - The orders. Each of the 600 is checked against its grade's rules, has a sheet of its own, and is wrapped for three stars both with the player's tools and by hints. That hints finish from any position is tested on random play. A checksum of all their toys, sheets and answers stops a change that would spoil saved games.
 - The drawing, the pointer, touch, the keys, undo and saving, that a saved game comes back as it was left, and that a flap lands on top. Page tests play in Chromium, and read back the figures, the tag, the saved stars and some pixels of both canvases.
 

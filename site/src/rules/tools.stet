@@ -44,6 +44,13 @@ pub fn turn(wrapping: Wrapping) -> Move? {
   first_turn_that_fits(wrapping, try touch_of(wrapping), [1, 2, 3])
 }
 
+// How many quarters the sheet is short of this touch, if its pin is in the right place already.
+pub fn turns_to(wrapping: Wrapping, goal: Touch) -> Int? {
+  touch = try touch_of(wrapping)
+  if touch.square != goal.square or touch.face != goal.face { return none }
+  (goal.quarters - touch.quarters).floor_mod(4)
+}
+
 fn touch_of(wrapping: Wrapping) -> Touch? {
   face = try wrapping.face_under(wrapping.pin)
   pose = wrapping.poses[wrapping.pin]

@@ -20,7 +20,16 @@ pub table for_refusal(refusal: Refusal) -> Str {
 
 pub const for_slits_left = "Slits whose sides don't meet were left as they are. To tape those, open the folds that parted them, or lift the sheet off."
 
-pub table for_hint(move: Move) -> Str {
+pub fn for_hint(move: Move, wrapping: Wrapping) -> Text {
+  if move is :place(touch) and tools.turns_to(wrapping, touch) is some(turns) and turns > 0 {
+    times = ["once", "twice", "three times"][turns - 1]
+    return "The sheet only needs turning. With Place chosen, press “Turn sheet” {times}."
+  }
+
+  for_move(move)
+}
+
+table for_move(move: Move) -> Str {
   :hold(_) or :place(_)  => "The shopkeeper would lay the sheet flat, with the yellow square on the yellow face."
   :cut(_)                => "The shopkeeper would cut along the yellow line."
   :tape(_)               => "The shopkeeper would tape up the yellow slit."

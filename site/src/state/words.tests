@@ -7,7 +7,7 @@ import ../rules/tools
 
 // Does what the words of a hint to place say, and no more.
 fn by_hand(puzzle: Puzzle, start: Wrapping, hint: Move) -> Wrapping {
-  said = for_hint(hint)
+  said = for_hint(hint, start)
   var wrapping = start
   if said.contains("with the yellow square on the yellow face") {
     for target in [Target.square(puzzle.touch.square), Target.face(puzzle.touch.face)] {

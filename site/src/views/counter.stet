@@ -40,7 +40,7 @@ view Advice() {
       }
     }
     :hint(move) => {
-      <p>{words.for_hint(move)}</p>
+      <p>{words.for_hint(move, game.wrapping)}</p>
       <button class="primary" on.click={game.follow_hint()}>"Do it"</button>
     }
     :refused(reason, _) => {

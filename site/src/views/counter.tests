@@ -161,3 +161,12 @@ test "Hint says to turn a sheet that's on the right face the wrong way round" {
   for button in ["Do it", "Hint"] { tab.click(button) }
   expect says(tab, "cut along the yellow line")
 }
+
+test "the hint to turn stays while Place is fetched, and its count is right" {
+  tab = open_shop()
+  take_hint(tab)
+  for button in ["Turn sheet", "Fold", "Hint", "Place"] { tab.click(button) }
+  expect says(tab, "With Place chosen, press “Turn sheet” three times.")
+  for button in ["Turn sheet", "Turn sheet", "Turn sheet", "Hint"] { tab.click(button) }
+  expect counts(tab)[0] == "29 of 38" and says(tab, "cut along the yellow line")
+}
