@@ -1,19 +1,24 @@
 import ../rules/folding { Touch }
+import ../rules/helpers { face, play, right_of, square }
 import ../rules/jobs { Job }
 import ../rules/moves
 import ../rules/orders { Grade, Order }
 import ../rules/presents { Present }
 import ../rules/tools
 
+fn pick(puzzle: Puzzle, wrapping: Wrapping, target: Target, hint: Move?) -> Wrapping {
+  move = puzzle.move_for(:place, wrapping, target, hint: hint) else panic("the tool should apply")
+  moves.after(wrapping, move)
+}
+
 // Does what the words of a hint to place say, and no more.
 fn by_hand(puzzle: Puzzle, start: Wrapping, hint: Move) -> Wrapping {
   said = for_hint(hint, start)
   var wrapping = start
   if said.contains("with the yellow square on the yellow face") {
-    for target in [Target.square(puzzle.touch.square), Target.face(puzzle.touch.face)] {
-      move = puzzle.move_for(:place, wrapping, target) else panic("the tool should apply")
-      wrapping = moves.after(wrapping, move)
-    }
+    // The first pick puts the hint away.
+    wrapping = pick(puzzle, wrapping, :square(puzzle.touch.square), hint)
+    wrapping = pick(puzzle, wrapping, :face(puzzle.touch.face), none)
   }
 
   for before, times in ["once", "twice", "three times"] {
@@ -65,4 +70,13 @@ test "they do wherever it lies" (job: Job, snips: List<u8>, at: u8, onto: u8, qu
   }
 
   check_placing(puzzle, wrapping)
+}
+
+test "the yellow square isn't refused, though the sheet would tear if it slid there" {
+  puzzle = Present.calf.puzzle()
+  hint = Move.place(puzzle.touch)
+  touch = Touch { square: square(7, 0), face: face(0, 0, :east), quarters: 3 }
+  astray = play(puzzle.start(), [:cut([right_of(7, 6)]), :place(touch)])
+  expect pick(puzzle, astray, :square(puzzle.touch.square), none) fails Refusal.would_tear(_)
+  expect pick(puzzle, astray, :square(puzzle.touch.square), hint) == moves.after(astray, hint)
 }
