@@ -45,6 +45,7 @@ These were decided here.
 - Only where a flap lands matters. It may pass through wood or paper on its way, and it lands on top. Loose flaps may cross each other.
 - The horns and the tail are decoration, and lie flat under the paper.
 - Moving the sheet opens its folds, and keeps its slits.
+- While a hint to lay the sheet is showing, a pick of its yellow square with Place that would be refused lays the sheet as hinted instead.
 - Picking the face that Hint names doesn't turn the sheet, except on Easy. The next hint says how many times to press "Turn sheet".
 - A press of "Tape all" that mends nothing isn't a change. A press is saved as the single tapes that it's made of, so a tab with the page from before the button can still follow the game.
 

@@ -62,6 +62,12 @@ pub fn Puzzle.move_for(
   }
 
   move = try tool.move_for(wrapping, target)
+
+  // Sliding the sheet to the lit square can tear it, on a face that it's about to leave anyway.
+  if tool == :place and hint is some(:place(lit)) and target == :square(lit.square) {
+    if not moves.is_allowed(wrapping, move) { return hint }
+  }
+
   is_on_ring = move is :place(touch) and touch.square == @touch.square and touch.face == @touch.face
   if is_on_ring and @marks.has(:turn) { :place(@touch) } else { move }
 }
