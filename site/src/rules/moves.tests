@@ -97,3 +97,12 @@ test "a flap that's hinged in the air takes the second face at its edge, if the 
   ])
   expect folded.face_under(square(6, 2)) == Face { cube: Point { x: 2, y: 5, z: 1 }, normal: :east }
 }
+
+test "pressing a face that's far along a flap makes the fold that covers it" {
+  puzzle = Present.calf.puzzle()
+  slit = play(puzzle.start(), [Move.place(puzzle.touch)] + puzzle.slits.map(it => Move.cut(it)))
+  folded = after(slit, for_square(slit, square(3, 6)) else panic("it should fold"))
+  expect for_face(folded, face(2, 1, :north)) is none
+  by_square = after(folded, for_square(folded, square(2, 6)) else panic("it should fold"))
+  expect for_face(folded, face(2, 2, :north)).map(move => after(folded, move)) == by_square
+}

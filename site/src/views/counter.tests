@@ -36,10 +36,9 @@ fn start_medium_1() -> (BrowserTab, Wrapping) {
   (tab, take_hints(tab, medium_1, 3))
 }
 
-fn mat_colors(tab: BrowserTab, wrapping: Wrapping) -> List<TestColor> {
-  wrapping.sheet.squares.map(
-    square => mat_color(tab, F64(square.column) + 0.2, F64(square.row) + 0.2, job: medium_1)
-  )
+fn mat_colors(tab: BrowserTab, job: Job) -> List<TestColor> {
+  job.puzzle().sheet.squares
+    .map(square => mat_color(tab, F64(square.column) + 0.2, F64(square.row) + 0.2, job: job))
 }
 
 fn pick_on_giraffe(tab: BrowserTab, wrapping: Wrapping, square: Square) {
@@ -63,19 +62,19 @@ fn pick_by_keys(tab: BrowserTab, wrapping: Wrapping, square: Square) {
 
 test "the yellow flap stays lit as Fold is chosen and it's pointed at, until another tool is" {
   set_time_limit(3m)
-  (tab, slit) = start_medium_1()
+  (tab, _) = start_medium_1()
   expect tab.attribute("Cut", "aria-pressed") == "true" and counts(tab)[0] == "34 of 42"
-  plain = mat_colors(tab, slit)
+  plain = mat_colors(tab, medium_1)
   tab.click("Hint")
-  lit = mat_colors(tab, slit)
+  lit = mat_colors(tab, medium_1)
   expect lit != plain
   tab.click("Fold")
-  expect says(tab, "fold the yellow flap") and mat_colors(tab, slit) == lit
+  expect says(tab, "fold the yellow flap") and mat_colors(tab, medium_1) == lit
   Spot { x, y } = on_mat(tab, 6.5, 12.5, job: medium_1)
   tab.point_at(css("#mat"), x, y)
-  expect mat_colors(tab, slit) == lit
+  expect mat_colors(tab, medium_1) == lit
   tab.click("Cut")
-  expect not tab.is_visible("Do it") and mat_colors(tab, slit) == plain
+  expect not tab.is_visible("Do it") and mat_colors(tab, medium_1) == plain
 }
 
 test "choosing Place or Cut leaves its own hint showing too" {
@@ -169,4 +168,25 @@ test "the hint to turn stays while Place is fetched, and its count is right" {
   expect says(tab, "With Place chosen, press “Turn sheet” three times.")
   for button in ["Turn sheet", "Turn sheet", "Turn sheet", "Hint"] { tab.click(button) }
   expect counts(tab)[0] == "29 of 38" and says(tab, "cut along the yellow line")
+}
+
+test "a bare face is covered by a pick, though it's far along its flap" {
+  set_time_limit(3m)
+  tab = open_shop()
+  slit = take_hints(tab, :present(:calf), 3)
+  tab.click("Fold")
+  pick_square(tab, 3, 6)
+  first = moves.for_square(slit, Square { column: 3, row: 6 }) else panic("it should fold")
+  folded = moves.after(slit, first)
+  pick_square(tab, 2, 6)
+  by_square = mat_colors(tab, :present(:calf))
+  tab.click("Undo")
+
+  // This drag makes half a turn.
+  press_stage(tab, Spot { x: 600.0, y: 300.0 }, drag: -349.0)
+  press_stage(tab, on_stage(tab, folded, 2.0, 1.0, -0.5, turn: 3.14))
+  expect says(tab, "No flap reaches that face yet") and counts(tab)[0] == "27 of 38"
+  press_stage(tab, on_stage(tab, folded, 2.0, 2.0, -0.5, turn: 3.14))
+  expect counts(tab)[0] == "22 of 38" and counts(tab)[2] == "24"
+  expect mat_colors(tab, :present(:calf)) == by_square
 }
