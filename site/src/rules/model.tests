@@ -50,6 +50,10 @@ fn Patch.touches(self, cube: Point) -> Bool {
   })
 }
 
+fn Patch.lies_on(self, face: Face) -> Bool {
+  @touches(face.cube) and @touches(plus(face.cube, unit(face.normal)))
+}
+
 // A square is in the air, on a face or inside the wood if it touches 0, 1 or 2 cubes.
 fn Model.cubes_against(self, patch: Patch) -> Int { @cubes.count(cube => patch.touches(cube)) }
 
@@ -249,8 +253,15 @@ pub fn Model.can_move(self, square: Square) -> Bool {
 // Whether one fold can bring a square from beside this face onto it.
 pub fn Model.can_cover(self, face: Face) -> Bool {
   @hinges_off_the_wood().any(hinge => {
-    is_beside = swings(@paper[hinge.from], hinge.from, hinge.to())
-      .any(patch => patch.touches(face.cube) and patch.touches(plus(face.cube, unit(face.normal))))
+    is_beside = swings(@paper[hinge.from], hinge.from, hinge.to()).any(patch => patch.lies_on(face))
     is_beside and not @after(:fold(hinge)).is_empty()
   })
 }
+
+// The bare faces that one fold off the wood would cover, whichever way its flap rides.
+pub fn Model.coverable(self, faces: [Face]) -> List<Face> {
+  folds = @hinges_off_the_wood().map(hinge => @after(:fold(hinge))).filter(it => not it.is_empty())
+  faces.filter(face => not @covers(face) and folds.any(ways => ways.all(way => way.covers(face))))
+}
+
+pub fn Model.covers(self, face: Face) -> Bool { @paper.any((_, patch) => patch.lies_on(face)) }

@@ -6,6 +6,7 @@ import ./laying { have_same_poses, is_smoothed, moves_only }
 import ./pose { Bend, lies_on }
 import ./refusal { Refusal }
 import ./sheet { Joint, Square, Step, is_uncut }
+import ./tally { is_covered }
 import ./toy { Face }
 import ./wrapping { Wrapping, are_whole, is_loose, is_untorn }
 
@@ -158,6 +159,13 @@ spec fn can_fold(wrapping: Wrapping, hinge: Step) -> Bool {
     and after(wrapping, :fold(hinge)) succeeds
 }
 
+// Whether this face is bare, and would have paper on it after the fold.
+spec fn fold_covers(wrapping: Wrapping, hinge: Step, face: Face) -> Bool {
+  not is_covered(wrapping, face)
+    and after(wrapping, :fold(hinge)) returns next
+    and is_covered(next, face)
+}
+
 // What pressing on a square means: a loose one is folded down, and one that lies on the wood is
 // opened out again.
 pub fn for_square(wrapping: Wrapping, square: Square) -> Move? {
@@ -204,6 +212,15 @@ pub fn for_face(wrapping: Wrapping, face: Face) -> Move? {
         and folding.landing(wrapping, hinge) is some(pose)
         and lies_on(pose, face) {
       result is not none
+    }
+  }
+
+  // If any fold off the wood would cover the face, so does the one that's offered.
+  claim every hinge: Step {
+    if is_uncut(wrapping.sheet, hinge)
+        and can_fold(wrapping, hinge)
+        and fold_covers(wrapping, hinge, face) {
+      result is some(:fold(offered)) and fold_covers(wrapping, offered, face)
     }
   }
 

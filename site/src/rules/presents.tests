@@ -131,6 +131,11 @@ fn check_play(puzzle: Puzzle, whims: [Whim]) {
   }
 
   check_against_corners(wrapping)
+  for face in Model.of(wrapping).coverable(puzzle.toy.outside) {
+    move = moves.for_face(wrapping, face)
+    expect move is some(fold) and Model.of(moves.after(wrapping, fold)).covers(face)
+  }
+
   for _ in 0..200 {
     hint = puzzle.hint(wrapping) else break
     check_by_hand(puzzle, wrapping, hint)

@@ -31,7 +31,7 @@ pub fn Tally.of(wrapping: Wrapping) -> Tally {
 
 pub fn Tally.is_wrapped(self) -> Bool { @bare.is_empty() }
 
-spec fn is_covered(wrapping: Wrapping, face: Face) -> Bool {
+pub spec fn is_covered(wrapping: Wrapping, face: Face) -> Bool {
   any _, pose in wrapping.poses { lies_on(pose, face) }
 }
 
