@@ -27,6 +27,7 @@ These are the owner's too.
 
 - Paper doesn't block paper, so a square can be opened from under another.
 - A pick tapes one square's length at a time, where the two sides meet. In the middle of a slit it leaves two.
+- Picking a bare face with Fold covers it if one allowed fold, made where the paper leaves the wood, would do so, however far along the flap the face is. The page never says that no flap reaches such a face.
 - While a hint to fold is showing, picking any square of its yellow flap with Fold makes that fold. Choosing the tool that a hint needs leaves the hint showing.
 - Any other pick of a square takes the nearest hinge, and shows its tear even if one farther off would work. The other fold is made by picking a square next to its hinge.
 - When the pin is in the shopkeeper's square, on his face, and the turn is wrong, Hint says to press "Turn sheet". "Do it" lays the sheet right in one move.
@@ -41,6 +42,7 @@ These were decided here.
 
 - A slit is a straight cut of any length. Each sheet allows two more than its par, which is the number in the shopkeeper's answer, and may not be the fewest possible. No cut may take a piece right off.
 - A fold makes one straight crease, and swings the whole flap beyond it, smoothed flat. Paper that would end up inside the wood rides up it instead, at the nearest wood first. If that would tear it, the other orders are tried, and the move is refused only if none works.
+- If several folds would cover a picked face, one that's hinged at the face's own edge comes first. Other ties go to the first hinge in reading order, by its square on the wood, and then clockwise from that square's right side. If none would, a fold at the face's edge shows why it's refused.
 - A flap never includes the pinned square. Picking a square that lies on the wood opens a crease of its own flap, if it has one with room to open.
 - Only where a flap lands matters. It may pass through wood or paper on its way, and it lands on top. Loose flaps may cross each other.
 - The horns and the tail are decoration, and lie flat under the paper.
@@ -107,10 +109,10 @@ The proofs are about the rules, and don't rule out a panic or a search that neve
 **Picking with Fold**
 
 - Given the hint that's showing, any square of its flap is offered the hinted fold, and no other square's pick changes. **That the page passes on its hint, and lights that flap, is only tested.** The rest of this list is about the other picks.
-- Picking a square only ever offers to fold or open a flap that has that square, and picking a face only offers a fold aimed at that face. Once the sheet is placed, only a tear or the wood can stop that move.
+- Picking a square only ever offers to fold or open a flap that has that square, and picking a face only offers a fold that covers it or is hinged at its edge. Once the sheet is placed, only a tear or the wood can stop that move.
 - A loose square is offered a fold if it's in a flap that can be folded down from where the paper leaves the wood.
-- A face that such a fold would cover should be offered one too. **That's proved only for a face right next to the hinge. One farther along the flap is offered nothing today, which is the bug in REVIEWS.md.**
-- **The fold that's offered may be refused, even if another would work. That a square on the wood is offered a crease to open is only tested.**
+- If such a fold would cover a bare face, picking that face is offered a fold that's accepted and covers it. One at the face's own edge comes first. **The order of other ties is only tested.**
+- **The fold that a square is offered may be refused, even if another would work. That a square on the wood is offered a crease to open is only tested.**
 
 **The score**
 
@@ -137,7 +139,7 @@ The code proposes a result, and the move is refused unless these hold. What's pr
 
 ## What's only tested
 
-- Random play is compared with a plain model, in rules/model.tests. Each placing, fold, opening, cut and taping has to be refused exactly when the model refuses it, and otherwise leave the paper in a way that the model allows. A pick may offer nothing only if the model has no move for it. "Tape all" has to leave the same slits as the model does.
+- Random play is compared with a plain model, in rules/model.tests. Each placing, fold, opening, cut and taping has to be refused exactly when the model refuses it, and otherwise leave the paper in a way that the model allows. A pick may offer nothing only if the model has no move for it, and has to cover each face that the model can. "Tape all" has to leave the same slits as the model does.
 - Which way the sheet is turned, that it hangs clear when it's lifted, and that each tool asks for the right move.
 - That every giraffe can be wrapped for three stars, that its limit is two more than its par, and that hints finish the job after random play.
 - That doing as Hint says ends as "Do it" does. Its words for placing are followed on every sheet from each wrong turn, and all its hints from random positions.

@@ -6,7 +6,7 @@ import ./laying { have_same_poses, is_smoothed, moves_only }
 import ./pose { Bend, lies_on }
 import ./refusal { Refusal }
 import ./sheet { Joint, Square, Step, is_uncut }
-import ./tally { is_covered }
+import ./tally { is_covered, layers_on }
 import ./toy { Face }
 import ./wrapping { Wrapping, are_whole, is_loose, is_untorn }
 
@@ -60,6 +60,7 @@ pub fn after(wrapping: Wrapping, move: Move) -> Wrapping {
   // A crease moves nothing outside its flap, and never the pin.
   claim if succeeds and move is :fold(hinge) | :unfold(hinge) {
     moves_only(flap_beyond(wrapping.sheet, hinge), wrapping.poses, result.poses)
+      and not is_in_flap(wrapping.sheet, hinge, wrapping.pin)
       and result.pin == wrapping.pin
       and result.poses.get(result.pin) == wrapping.poses.get(wrapping.pin)
   }
@@ -161,6 +162,8 @@ spec fn can_fold(wrapping: Wrapping, hinge: Step) -> Bool {
 
 // Whether this face is bare, and would have paper on it after the fold.
 spec fn fold_covers(wrapping: Wrapping, hinge: Step, face: Face) -> Bool {
+  opaque
+
   not is_covered(wrapping, face)
     and after(wrapping, :fold(hinge)) returns next
     and is_covered(next, face)
@@ -196,38 +199,72 @@ pub fn for_square(wrapping: Wrapping, square: Square) -> Move? {
   }
 }
 
-// A fold that would put paper on this face. One that's allowed is preferred.
+// A fold that would put paper on this face.
 pub fn for_face(wrapping: Wrapping, face: Face) -> Move? {
   claim if result is some(move) {
     move is :fold(hinge)
       and can_swing(wrapping, hinge, hinge.to())
       and not is_loose(wrapping, hinge.from)
-      and folding.landing(wrapping, hinge) is some(pose)
-      and lies_on(pose, face)
+      and (is_at_edge(wrapping, hinge, face) or fold_covers(wrapping, hinge, face))
   }
 
   claim every hinge: Step {
     if can_swing(wrapping, hinge, hinge.to())
         and can_fold(wrapping, hinge)
-        and folding.landing(wrapping, hinge) is some(pose)
-        and lies_on(pose, face) {
+        and is_at_edge(wrapping, hinge, face) {
       result is not none
     }
   }
 
-  // If any fold off the wood would cover the face, so does the one that's offered.
+  // If any fold off the wood would cover the face, so does the one that's offered. One at the
+  // face's own edge comes first.
   claim every hinge: Step {
     if is_uncut(wrapping.sheet, hinge)
         and can_fold(wrapping, hinge)
         and fold_covers(wrapping, hinge, face) {
-      result is some(:fold(offered)) and fold_covers(wrapping, offered, face)
+      result is some(:fold(offered))
+        and fold_covers(wrapping, offered, face)
+        and (is_at_edge(wrapping, offered, face) or not is_at_edge(wrapping, hinge, face))
     }
   }
 
-  hinges =
-    open_hinges(wrapping).filter(hinge => folding.landing(wrapping, hinge)?.center == face.center())
-  folds = hinges.filter(hinge => swings(wrapping, hinge, hinge.to())).map(hinge => Move.fold(hinge))
+  hinges = open_hinges(wrapping)
+  at_edge = hinges.filter(hinge => lands_on(wrapping, hinge, face))
+  covering = first_to_cover(wrapping, at_edge, face) else first_to_cover(wrapping, hinges, face)
+  if covering is some(hinge) { return :fold(hinge) }
+
+  // A fold at the face's edge is offered even if it would tear, to show where a slit is needed.
+  folds =
+    at_edge.filter(hinge => swings(wrapping, hinge, hinge.to())).map(hinge => Move.fold(hinge))
   folds.min_by(fold => not is_allowed(wrapping, fold))
+}
+
+// Whether the square just past the hinge would land on this face.
+spec fn is_at_edge(wrapping: Wrapping, hinge: Step, face: Face) -> Bool {
+  opaque
+
+  folding.landing(wrapping, hinge) is some(pose) and lies_on(pose, face)
+}
+
+fn lands_on(wrapping: Wrapping, hinge: Step, face: Face) -> Bool {
+  claim result == is_at_edge(wrapping, hinge, face)
+
+  folding.landing(wrapping, hinge)?.center == face.center()
+}
+
+fn first_to_cover(wrapping: Wrapping, hinges: [Step], face: Face) -> Step? {
+  claim match result {
+    some(hinge) => hinges.has(hinge)
+      and fold_covers(wrapping, hinge, face)
+      and not is_in_flap(wrapping.sheet, hinge, wrapping.pin)
+    none => every hinge in hinges { not fold_covers(wrapping, hinge, face) }
+  }
+
+  if layers_on(wrapping, face) > 0 { return none }
+  hinges.first_where(hinge => {
+    next = after(wrapping, :fold(hinge)) catch _ { return false }
+    layers_on(next, face) > 0
+  })
 }
 
 pub fn is_allowed(wrapping: Wrapping, move: Move) -> Bool {

@@ -98,11 +98,35 @@ test "a flap that's hinged in the air takes the second face at its edge, if the 
   expect folded.face_under(square(6, 2)) == Face { cube: Point { x: 2, y: 5, z: 1 }, normal: :east }
 }
 
-test "pressing a face that's far along a flap makes the fold that covers it" {
+fn slit_calf() -> Wrapping {
   puzzle = Present.calf.puzzle()
-  slit = play(puzzle.start(), [Move.place(puzzle.touch)] + puzzle.slits.map(it => Move.cut(it)))
+  play(puzzle.start(), [Move.place(puzzle.touch)] + puzzle.slits.map(slit => Move.cut(slit)))
+}
+
+test "pressing a face that's far along a flap makes the fold that covers it" {
+  slit = slit_calf()
   folded = after(slit, for_square(slit, square(3, 6)) else panic("it should fold"))
   expect for_face(folded, face(2, 1, :north)) is none
   by_square = after(folded, for_square(folded, square(2, 6)) else panic("it should fold"))
   expect for_face(folded, face(2, 2, :north)).map(move => after(folded, move)) == by_square
+}
+
+test "a face is covered from far off, if the fold at its own edge is refused" {
+  folded = after(slit_calf(), fold(6, 7, :bottom))
+  expect after(folded, fold(4, 8, :right)) fails Refusal.nothing_to_fold
+  expect for_face(folded, face(0, 0, :east)) == fold(6, 8, :left)
+}
+
+test "a fold at the face's edge is offered, to show its tear, if no other would cover the face" {
+  folded = after(napkin_on_a_cube(), fold(1, 1, :right))
+  expect after(
+    folded,
+    for_face(folded, face(0, 0, :up)) else panic("it should be offered"),
+  ) fails Refusal.would_tear(_)
+}
+
+test "of the hinges that would cover a face from far off, the first on the sheet is taken" {
+  flank = lay_out("#\n#\n#", "##\n##\n.#\n.#", square(0, 0), face(0, 2, :south))
+  expect for_face(flank, face(0, 0, :east)) == fold(0, 0, :right)
+  expect for_face(flank, face(0, 1, :east)) == fold(0, 1, :right)
 }
