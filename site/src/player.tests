@@ -157,6 +157,18 @@ pub fn take_hint(tab: BrowserTab) {
   for button in ["Hint", "Do it"] { tab.click(button) }
 }
 
+// Takes hints in the page, and gives the wrapping that should result.
+pub fn take_hints(tab: BrowserTab, job: Job, count: Int) -> Wrapping {
+  puzzle = job.puzzle()
+  var wrapping = puzzle.start()
+  for _ in 0..count {
+    take_hint(tab)
+    wrapping = moves.after(wrapping, puzzle.hint(wrapping) else panic("there's more to do"))
+  }
+
+  wrapping
+}
+
 pub fn wrap_by_hints(tab: BrowserTab) {
   while tab.is_enabled("Hint") { take_hint(tab) }
 }

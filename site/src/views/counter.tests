@@ -2,7 +2,7 @@
 import test_tabs { BrowserTab, TestColor, css }
 import ../player {
   counts, mat_color, on_mat, on_stage, open_order, open_shop, order_stars, pick_square, press_stage,
-  saved, says, settle, take_hint, visit,
+  saved, says, settle, take_hint, take_hints, visit,
 }
 import ../rules/jobs { Job }
 import ../rules/moves
@@ -17,18 +17,6 @@ import ../scene/vector { Spot, Vector }
 with test_tabs
 
 const medium_1 = Job.order(Order { grade: :medium, number: 1 })
-
-// Takes hints in the page, and gives the wrapping that should result.
-fn take_hints(tab: BrowserTab, job: Job, count: Int) -> Wrapping {
-  puzzle = job.puzzle()
-  var wrapping = puzzle.start()
-  for _ in 0..count {
-    take_hint(tab)
-    wrapping = moves.after(wrapping, puzzle.hint(wrapping) else panic("there's more to do"))
-  }
-
-  wrapping
-}
 
 fn start_medium_1() -> (BrowserTab, Wrapping) {
   tab = open_shop()

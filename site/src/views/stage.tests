@@ -1,14 +1,20 @@
 import json
 import random
-import test_tabs { TestColor, css }
+import test_tabs { BoundingBox, BrowserTab, TestColor, css }
 import ../player {
   on_stage, open_shop, pick_square, place_on_ring, press_stage, says, settle, stage_color,
+  take_hints, visit,
 }
 import ../rules/folding { Touch }
 import ../rules/moves { Move }
+import ../rules/pose { Pose }
 import ../rules/presents { Present }
 import ../rules/sheet { Square }
+import ../rules/tally { Tally }
+import ../rules/toy { Face }
+import ../rules/wrapping { Wrapping }
 import ../scene/camera { Camera, Focus, Orbit }
+import ../scene/frame { Frame }
 import ../scene/vector { Spot, Vector }
 import ../scene/viewpoint
 
@@ -71,4 +77,70 @@ test "the face that a hint names is seen to be yellow, wherever the paper and th
     corner = Vector.at(face.cube).plus(Vector { x: 0.35, y: 0.35, z: 0.5 })
     expect says(tab, "on the yellow face") and is_yellow(stage_color(tab, eye.spot_of(corner)))
   }
+}
+
+fn zoom_right_in(tab: BrowserTab) {
+  for _ in 0..12 { tab.scroll_by(css("#stage"), 0.0, -100.0) }
+  tab.hover(css(".advice"))
+}
+
+// This holds through loose paper, and the white outline of a hint doesn't pass it.
+fn is_yellower(color: TestColor, other: TestColor) -> Bool {
+  color.g - color.b > other.g - other.b + 10
+}
+
+// The pixels that are this far from a face's middle, toward each of its corners.
+fn spots_on(face: Face, eye: Camera, reach: F64) -> List<Spot> {
+  Frame { center, across, down } = Frame.of(Pose.on(face))
+  [(reach, reach), (reach, -reach), (-reach, reach), (-reach, -reach)].map(
+    ((x, y)) => eye.spot_of(center.plus(across, times: x).plus(down, times: y))
+  )
+}
+
+// Whether the face is lit at all four corners, at some zoom that has it wholly in the picture with
+// nothing over it. This puts the light out, to see which pixels change.
+fn is_lit_in_sight(tab: BrowserTab, wrapping: Wrapping, face: Face, angle: Orbit) -> Bool {
+  stage = tab.bounding_box(css("#stage"))
+  awning = BoundingBox { ..tab.bounding_box(css(".counter")), height: 26.0 }
+  covers = tab.bounding_boxes(css(".counts, .corner, .gift-tag, .advice")) + [awning]
+  (ball, edge) = (Focus.on(wrapping), Spot { x: stage.width, y: stage.height })
+  eyes = List.filled_by(101, i => Camera(Orbit { ..angle, zoom: 0.5 + F64(i) / 50.0 }, ball, edge))
+  clear = eyes.filter(eye => spots_on(face, eye, 0.5).all(spot => {
+    dot = BoundingBox { x: stage.x + spot.x, y: stage.y + spot.y, width: 1.0, height: 1.0 }
+    0.0 <= spot.x <= edge.x and 0.0 <= spot.y <= edge.y and not covers.any(it => it.overlaps(dot))
+  }))
+
+  lit = clear.map(eye => spots_on(face, eye, 0.38).map(spot => (spot, stage_color(tab, spot))))
+  tab.press("2")
+  settle()
+  expect tab.bounding_box(css("#stage")).height == stage.height
+  lit.any(corners => corners.all(((spot, color)) => is_yellower(color, stage_color(tab, spot))))
+}
+
+test "Find bare wood shows the whole of each face, though the player has zoomed right in" {
+  set_time_limit(3m)
+  tab = open_shop()
+  tab.resize(each(1280, 390), 800)
+  wrapping = take_hints(tab, :present(:calf), 14)
+  bare = Tally.of(wrapping).bare
+  expect bare.size == 2
+  last = each(0, 1)
+  var angle = Orbit {}
+  for face in bare[..=last] {
+    zoom_right_in(tab)
+    tab.click("Find bare wood")
+    settle()
+    angle = viewpoint.showing(wrapping.toy, face, angle)
+  }
+
+  expect is_lit_in_sight(tab, wrapping, bare[last], angle)
+}
+
+test "so does Hint" {
+  (tab, puzzle) = (open_shop(), Present.sleepy.puzzle())
+  visit(tab, "The Sleeper")
+  zoom_right_in(tab)
+  tab.click("Hint")
+  settle()
+  expect is_lit_in_sight(tab, puzzle.start(), puzzle.touch.face, Orbit {})
 }
