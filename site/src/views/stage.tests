@@ -1,6 +1,6 @@
 import json
 import random
-import test_tabs { BoundingBox, BrowserTab, TestColor, css }
+import test_tabs { BoundingBox, BrowserTab, TestColor, css, wait }
 import ../player {
   on_stage, open_shop, pick_square, place_on_ring, press_stage, says, settle, stage_color,
   take_hints, visit,
@@ -79,8 +79,9 @@ test "the face that a hint names is seen to be yellow, wherever the paper and th
   }
 }
 
-fn zoom_right_in(tab: BrowserTab) {
-  for _ in 0..12 { tab.scroll_by(css("#stage"), 0.0, -100.0) }
+// Twelve notches go as far as it will.
+fn zoom_in(tab: BrowserTab, notches: Int = 12) {
+  for _ in 0..notches { tab.scroll_by(css("#stage"), 0.0, -100.0) }
   tab.hover(css(".advice"))
 }
 
@@ -127,7 +128,7 @@ test "Find bare wood shows the whole of each face, though the player has zoomed 
   last = each(0, 1)
   var angle = Orbit {}
   for face in bare[..=last] {
-    zoom_right_in(tab)
+    zoom_in(tab)
     tab.click("Find bare wood")
     settle()
     angle = viewpoint.showing(wrapping.toy, face, angle)
@@ -139,8 +140,33 @@ test "Find bare wood shows the whole of each face, though the player has zoomed 
 test "so does Hint" {
   (tab, puzzle) = (open_shop(), Present.sleepy.puzzle())
   visit(tab, "The Sleeper")
-  zoom_right_in(tab)
+  zoom_in(tab)
   tab.click("Hint")
   settle()
   expect is_lit_in_sight(tab, puzzle.start(), puzzle.touch.face, Orbit {})
+}
+
+test "any face that's named ends up in sight, at any zoom and in any window" {
+  set_time_limit(3m)
+  (width, height) = each((1280, 800), (1280, 600), (870, 600), (870, 1000), (844, 390), (340, 640))
+  tab = open_shop()
+  tab.resize(width, height)
+  tab.set_reduced_motion(true)
+  var dice = random.new(u64(width + height))
+  for _ in 0..2 {
+    present = Present.all[dice.below(Present.all.size)]
+    tab.store(:local, "progress", `{"current": "NAME"}`.replace("NAME", present.name))
+    tab.reload()
+    start = present.puzzle().start()
+    faces = start.toy.outside[..1 + dice.below(start.toy.outside.size)]
+    var angle = Orbit {}
+    for at, face in faces {
+      if at == faces.size - 1 { zoom_in(tab, notches: dice.between(2, 12)) }
+      tab.press("b")
+      wait(400ms)
+      angle = viewpoint.showing(start.toy, face, angle)
+    }
+
+    expect is_lit_in_sight(tab, start, faces[faces.size - 1], angle)
+  }
 }
