@@ -32,6 +32,7 @@ These are the owner's too.
 - Any other pick of a square takes the nearest hinge, and shows its tear even if one farther off would work. The other fold is made by picking a square next to its hinge.
 - When the pin is in the shopkeeper's square, on his face, and the turn is wrong, Hint says to press "Turn sheet". "Do it" lays the sheet right in one move.
 - A player who does by hand what Hint says gets the same parcel as by "Do it".
+- At any zoom, the face that Hint or "Find bare wood" names ends up wholly in the picture, clear of the awning and the advice.
 - Start over doesn't ask first. The stars stay.
 - Paper that lies print inward counts as cover.
 - "Tape all" mends the slits in one press, placed or not, and never moves or cuts any paper. It's under the mat while Cut is chosen, and is disabled when there's no slit. A press is one change, so one Undo gives back exactly the game that was there before.
@@ -49,6 +50,7 @@ These were decided here.
 - Moving the sheet opens its folds, and keeps its slits.
 - While a hint to lay the sheet is showing, a pick of its yellow square with Place that would be refused lays the sheet as hinted instead.
 - Picking the face that Hint names doesn't turn the sheet, except on Easy. The next hint says how many times to press "Turn sheet".
+- To show a face, the picture zooms out only as far as it has to, and also tries to clear the figures, the button and the gift tag.
 - A press of "Tape all" that mends nothing isn't a change. A press is saved as the single tapes that it's made of, so a tab with the page from before the button can still follow the game.
 
 ### Walk-ins

@@ -79,8 +79,7 @@ body { background: var(--cream) }
   background: radial-gradient(circle at 50% 45%, #eef8f3, #c5e4dc 60%, #a6d2ca);
 }
 
-.counter::before {
-  content: "";
+.awning {
   position: absolute;
   inset: 0 0 auto;
   z-index: 1;

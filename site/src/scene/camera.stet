@@ -6,6 +6,7 @@ import ./vector { Spot, Vector, blend }
 
 const radians_per_pixel = 0.009
 const steepest_pitch = 1.4
+pub const least_zoom = 0.5
 
 // At a yaw and a pitch of 0, the toy is seen from the south.
 pub data Orbit { yaw: F64 = 0.55, pitch: F64 = 0.32, zoom: F64 = 1.0 }
@@ -14,7 +15,7 @@ pub fn Orbit.dragged(self, dx: F64, dy: F64, growth: F64 = 1.0) -> Orbit {
   Orbit {
     yaw: @yaw - dx * radians_per_pixel,
     pitch: (@pitch + dy * radians_per_pixel).clamp(-steepest_pitch, steepest_pitch),
-    zoom: (@zoom * growth).clamp(0.5, 2.5),
+    zoom: (@zoom * growth).clamp(least_zoom, 2.5),
   }
 }
 

@@ -11,7 +11,6 @@ import ../rules/taping
 import ../rules/tools { Preview, Target, Tool }
 import ../rules/toy { Face }
 import ../rules/wrapping { Wrapping }
-import ../scene/viewpoint
 import ./motion
 import ./progress
 import ./words
@@ -20,6 +19,8 @@ pub type Notice = quiet | refused(reason: Text, tears: List<Joint>) | hint(Move)
 
 pub var tool = Tool.place
 pub var notice = Notice.quiet
+// This counts the presses of Hint and "Find bare wood", since an answer may be the same as the last.
+pub var times_asked = 0
 var aimed: Target? = none
 var attempt = Attempt.replay(:present(:calf), [])
 var history = undo.History<Attempt>.new()
@@ -35,6 +36,12 @@ pub live is_perfect = @parcel?.stars.size == tally.Star.all.size
 pub live look = Look.of(@job, @puzzle, @wrapping)
 
 live saved_moves = progress.played_on(@job)
+
+pub live named_face: Face? = match @notice {
+  :hint(:place(touch)) => touch.face
+  :bare_face(face) => face
+  else => none
+}
 
 live hinted: Move? = if @notice is :hint(move) { move } else { none }
 
@@ -185,8 +192,7 @@ pub fn ask_for_hint() {
   if @is_perfect { return }
   @aimed = none
   move = @puzzle.hint(@wrapping) else return
-  @notice = :hint(move)
-  if move is :place(touch) { turn_to(touch.face) }
+  answer(:hint(move))
 }
 
 pub fn follow_hint() {
@@ -200,11 +206,10 @@ pub fn find_bare_wood() {
   bare = @look.tally.bare
   last = if @notice is :bare_face(face) { bare.find(face) else -1 } else { -1 }
   next = bare.get(last + 1) else bare.first() else return
-  @notice = :bare_face(next)
-  turn_to(next)
+  answer(:bare_face(next))
 }
 
-fn turn_to(face: Face) {
-  motion.stop_spinning()
-  motion.glide_to(viewpoint.showing(@wrapping.toy, face, motion.orbit))
+fn answer(given: Notice) {
+  @notice = given
+  @times_asked += 1
 }

@@ -7,7 +7,15 @@ import ./finale { Finale }
 import ./stage { Stage }
 
 pub view Counter() {
+  task show_answer {
+    restart on game.times_asked
+
+    await next_draw()
+    if game.named_face is some(face) { stage.turn_to(face) }
+  }
+
   <section class="counter" aria-label="Counter">
+    <div class="awning"></div>
     <div class="window"><Stage/></div>
     <Counts/>
     if game.parcel is some(parcel) {

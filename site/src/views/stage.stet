@@ -4,11 +4,13 @@ import extra/gestures
 import ../paint/brush
 import ../paint/parcel
 import ../rules/tools { Target }
+import ../rules/toy { Face }
 import ../scene/aim
 import ../scene/camera { Camera, Focus }
 import ../scene/frame { frames_between }
 import ../scene/tiles { hits_at, tiles_of }
 import ../scene/vector { Spot }
+import ../scene/viewpoint { Area, Picture }
 import ../state/game
 import ../state/motion
 
@@ -26,6 +28,25 @@ live shown = tiles_of(@lens, @wood, @frames, ghosts: game.preview.landings)
 
 fn watch_size(canvas: HTMLCanvasElement) {
   ResizeObserver(_ => @size = brush.size_of(canvas)).observe(canvas)
+}
+
+// This measures the page, so that has to be drawn first.
+pub fn turn_to(face: Face) {
+  angle = viewpoint.showing(game.wrapping.toy, face, motion.orbit)
+  motion.stop_spinning()
+  motion.glide_to(viewpoint.fitting(picture(), Focus.on(game.wrapping), face, angle))
+}
+
+fn picture() -> Picture {
+  canvas = document.element("canvas#stage")
+  corner = canvas.get_bounding_client_rect()
+  hidden = document.query_selector_all(".awning, .counts, .corner, .gift-tag").map(element => {
+    box = element.get_bounding_client_rect()
+    (left, top) = (box.x - corner.x, box.y - corner.y)
+    Area { left, top, right: left + box.width, bottom: top + box.height }
+  })
+
+  Picture { size: brush.size_of(canvas), hidden }
 }
 
 fn target_of(event: PointerEvent) -> Target? {

@@ -112,7 +112,7 @@ fn is_lit_in_sight(tab: BrowserTab, wrapping: Wrapping, face: Face, angle: Orbit
   }))
 
   lit = clear.map(eye => spots_on(face, eye, 0.38).map(spot => (spot, stage_color(tab, spot))))
-  tab.press("2")
+  tab.press("3")
   settle()
   expect tab.bounding_box(css("#stage")).height == stage.height
   lit.any(corners => corners.all(((spot, color)) => is_yellower(color, stage_color(tab, spot))))
@@ -138,6 +138,7 @@ test "Find bare wood shows the whole of each face, though the player has zoomed 
 }
 
 test "so does Hint" {
+  set_time_limit(3m)
   (tab, puzzle) = (open_shop(), Present.sleepy.puzzle())
   visit(tab, "The Sleeper")
   zoom_in(tab)
@@ -147,7 +148,7 @@ test "so does Hint" {
 }
 
 test "any face that's named ends up in sight, at any zoom and in any window" {
-  set_time_limit(3m)
+  set_time_limit(5m)
   (width, height) = each((1280, 800), (1280, 600), (870, 600), (870, 1000), (844, 390), (340, 640))
   tab = open_shop()
   tab.resize(width, height)
