@@ -178,3 +178,34 @@ test "a bare face is covered by a pick, though it's far along its flap" {
   expect counts(tab)[0] == "22 of 38" and counts(tab)[2] == "24"
   expect mat_colors(tab, :present(:calf)) == by_square
 }
+
+fn scroll_down_to_hint(tab: BrowserTab) {
+  tab.scroll_by(css(".actions"), 0.0, 5000.0)
+  settle()
+}
+
+fn is_on_screen(tab: BrowserTab, target: Str, width: Int, height: Int) -> Bool {
+  box = tab.bounding_box(target)
+  0.0 <= box.x <= F64(width) - box.width and 0.0 <= box.y <= F64(height) - box.height
+}
+
+test "on a short screen, Hint's words and its button come into sight" {
+  (width, height) = each((844, 390), (375, 553))
+  tab = open_shop()
+  tab.resize(width, height)
+  scroll_down_to_hint(tab)
+  tab.click("Hint")
+  settle()
+  expect is_on_screen(tab, css(".advice p"), width, height)
+  expect is_on_screen(tab, "Do it", width, height) and not tab.overflows_horizontally(css("html"))
+  tab.click("Do it")
+  expect counts(tab)[0] == "29 of 38"
+}
+
+test "in a tall window, a hint leaves the advice where it was" {
+  tab = open_shop()
+  before = tab.bounding_box(css(".advice"))
+  tab.click("Hint")
+  settle()
+  expect tab.bounding_box(css(".advice")) == before and before.y == 696.0 and before.height == 72.0
+}
