@@ -209,3 +209,26 @@ test "in a tall window, a hint leaves the advice where it was" {
   settle()
   expect tab.bounding_box(css(".advice")) == before and before.y == 696.0 and before.height == 72.0
 }
+
+test "every answer is on the screen, with the picture if it names a face, however it's scrolled" {
+  set_time_limit(5m)
+  (width, height) = each((568, 320), (320, 480), (390, 664), (932, 430), (1280, 500))
+  tab = open_shop()
+  tab.resize(width, height)
+
+  // These lead to hints to place, turn, cut and fold. Each is asked for twice.
+  steps: List<List<Text>> = [[], ["Do it", "Turn sheet"], ["Do it"], ["Do it", "Hint", "Do it"]]
+  for buttons in steps {
+    for button in buttons { tab.click(button) }
+    for asked in ["Find bare wood", "Hint", "Hint"] {
+      tab.hover(asked)
+      tab.scroll_by(asked, 0.0, if asked == "Hint" { 5000.0 } else { -5000.0 })
+      if asked == "Hint" { tab.click("Hint") } else { tab.press("b") }
+      settle()
+      expect is_on_screen(tab, css(".advice"), width, height)
+      expect not says(tab, "yellow face") or is_on_screen(tab, css("#stage"), width, height)
+    }
+  }
+
+  expect says(tab, "fold the yellow flap")
+}
