@@ -127,6 +127,7 @@ canvas { position: absolute; inset: 0; width: 100%; height: 100%; border-radius:
   font-size: 1rem;
 }
 
+#stage, .advice { scroll-margin-block: 0.25rem }
 .advice p { margin: 0; text-align: center; text-wrap: balance }
 .advice > svg, .advice button { flex: none }
 .advice.refused { background: #ffe9d2; color: #7d3200 }

@@ -19,11 +19,12 @@ pub type Notice = quiet | refused(reason: Text, tears: List<Joint>) | hint(Move)
 
 pub var tool = Tool.place
 pub var notice = Notice.quiet
-// This counts the presses of Hint and "Find bare wood", since an answer may be the same as the last.
-pub var times_asked = 0
 var aimed: Target? = none
 var attempt = Attempt.replay(:present(:calf), [])
 var history = undo.History<Attempt>.new()
+
+// This counts presses of Hint and "Find bare wood", so that the same answer is shown afresh.
+pub var times_asked = 0
 
 pub live job = @attempt.job
 pub live puzzle = @attempt.puzzle

@@ -7,10 +7,14 @@ import ./finale { Finale }
 import ./stage { Stage }
 
 pub view Counter() {
+  // The advice is scrolled to last, so that it wins if there's no room for the picture too.
   task show_answer {
+    run while game.times_asked > 0
     restart on game.times_asked
 
     await next_draw()
+    if game.named_face is not none { Window.scroll_into_view("stage") }
+    Window.scroll_into_view("advice")
     if game.named_face is some(face) { stage.turn_to(face) }
   }
 
@@ -25,7 +29,9 @@ pub view Counter() {
         <Icon name={icons.search}/>"Find bare wood"
       </button>
     }
-    <div class="advice" class.refused={game.notice is :refused(_, _)} role="status"><Advice/></div>
+    <div id="advice" class="advice" class.refused={game.notice is :refused(_, _)} role="status">
+      <Advice/>
+    </div>
   </section>
 }
 

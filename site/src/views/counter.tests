@@ -226,7 +226,12 @@ test "every answer is on the screen, with the picture if it names a face, howeve
       if asked == "Hint" { tab.click("Hint") } else { tab.press("b") }
       settle()
       expect is_on_screen(tab, css(".advice"), width, height)
-      expect not says(tab, "yellow face") or is_on_screen(tab, css("#stage"), width, height)
+
+      // If there's no room for the whole picture, it has all that the advice leaves.
+      if says(tab, "yellow face") and not is_on_screen(tab, css("#stage"), width, height) {
+        (stage, advice) = (tab.bounding_box(css("#stage")), tab.bounding_box(css(".advice")))
+        expect stage.y < 0.0 and advice.y + advice.height >= F64(height) - 5.0
+      }
     }
   }
 

@@ -30,7 +30,7 @@ fn watch_size(canvas: HTMLCanvasElement) {
   ResizeObserver(_ => @size = brush.size_of(canvas)).observe(canvas)
 }
 
-// This measures the page, so that has to be drawn first.
+// This measures the page, so that has to be drawn and scrolled first.
 pub fn turn_to(face: Face) {
   angle = viewpoint.showing(game.wrapping.toy, face, motion.orbit)
   motion.stop_spinning()
@@ -46,7 +46,9 @@ fn picture() -> Picture {
     Area { left, top, right: left + box.width, bottom: top + box.height }
   })
 
-  Picture { size: brush.size_of(canvas), hidden }
+  // In a short window, the picture's top may have been scrolled off to make room for the advice.
+  scrolled_off = Area { left: 0.0, top: 0.0, right: corner.width, bottom: -corner.y }
+  Picture { size: brush.size_of(canvas), hidden: hidden + [scrolled_off] }
 }
 
 fn target_of(event: PointerEvent) -> Target? {

@@ -1,6 +1,8 @@
 import json
 import random
 import test_tabs { BoundingBox, BrowserTab, TestColor, css, wait }
+import ../paint/trimmings { Trimming }
+import ../paint/wood { Anatomy }
 import ../player {
   on_stage, open_shop, pick_square, place_on_ring, press_stage, says, settle, stage_color,
   take_hints, visit,
@@ -98,7 +100,7 @@ fn spots_on(face: Face, eye: Camera, reach: F64) -> List<Spot> {
   )
 }
 
-// Whether the face is lit at all four corners, at some zoom that has it wholly in the picture with
+// Whether the face is lit at all four corners, at some zoom that has it wholly on the screen with
 // nothing over it. This puts the light out, to see which pixels change.
 fn is_lit_in_sight(tab: BrowserTab, wrapping: Wrapping, face: Face, angle: Orbit) -> Bool {
   stage = tab.bounding_box(css("#stage"))
@@ -108,14 +110,22 @@ fn is_lit_in_sight(tab: BrowserTab, wrapping: Wrapping, face: Face, angle: Orbit
   eyes = List.filled_by(101, i => Camera(Orbit { ..angle, zoom: 0.5 + F64(i) / 50.0 }, ball, edge))
   clear = eyes.filter(eye => spots_on(face, eye, 0.5).all(spot => {
     dot = BoundingBox { x: stage.x + spot.x, y: stage.y + spot.y, width: 1.0, height: 1.0 }
-    0.0 <= spot.x <= edge.x and 0.0 <= spot.y <= edge.y and not covers.any(it => it.overlaps(dot))
+    0.0 <= spot.x <= edge.x
+      and max(0.0, -stage.y) <= spot.y <= edge.y
+      and not covers.any(it => it.overlaps(dot))
   }))
 
   lit = clear.map(eye => spots_on(face, eye, 0.38).map(spot => (spot, stage_color(tab, spot))))
   tab.press("3")
   settle()
   expect tab.bounding_box(css("#stage")).height == stage.height
-  lit.any(corners => corners.all(((spot, color)) => is_yellower(color, stage_color(tab, spot))))
+
+  // The ears stand on two corners of the crown.
+  needed = if face == Trimming.horns.face(Anatomy.of(wrapping.toy)) { 2 } else { 4 }
+  lit.any(
+    corners => corners.count(((spot, color)) => is_yellower(color, stage_color(tab, spot)))
+      >= needed
+  )
 }
 
 test "Find bare wood shows the whole of each face, though the player has zoomed right in" {
@@ -149,7 +159,8 @@ test "so does Hint" {
 
 test "any face that's named ends up in sight, at any zoom and in any window" {
   set_time_limit(5m)
-  (width, height) = each((1280, 800), (1280, 600), (870, 600), (870, 1000), (844, 390), (340, 640))
+  (width, height) =
+    each((1280, 800), (1280, 600), (870, 600), (870, 1000), (844, 390), (932, 430), (340, 640))
   tab = open_shop()
   tab.resize(width, height)
   tab.set_reduced_motion(true)
@@ -170,4 +181,19 @@ test "any face that's named ends up in sight, at any zoom and in any window" {
 
     expect is_lit_in_sight(tab, start, faces[faces.size - 1], angle)
   }
+}
+
+test "a face isn't left in the part of the picture that's scrolled off a short screen" {
+  set_time_limit(3m)
+  tab = open_shop()
+  tab.resize(932, 400)
+  wrapping = take_hints(tab, :present(:calf), 14)
+  chin = Tally.of(wrapping).bare[1]
+  tab.press("b")
+  settle()
+  zoom_in(tab)
+  tab.press("b")
+  settle()
+  angle = viewpoint.showing(wrapping.toy, Tally.of(wrapping).bare[0], Orbit {})
+  expect tab.bounding_box(css("#stage")).y < -50.0 and is_lit_in_sight(tab, wrapping, chin, angle)
 }
