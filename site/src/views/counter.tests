@@ -11,6 +11,7 @@ import ../rules/presents { Present }
 import ../rules/sheet { Square }
 import ../rules/tools { Preview }
 import ../rules/wrapping { Wrapping }
+import ../scene/camera { Camera, Focus, Orbit }
 import ../scene/frame { Frame }
 import ../scene/vector { Spot, Vector }
 
@@ -236,4 +237,26 @@ test "every answer is on the screen, with the picture if it names a face, howeve
   }
 
   expect says(tab, "fold the yellow flap")
+}
+
+test "a face that's picked again while its flap is in the air isn't said to be out of reach" {
+  set_time_limit(3m)
+  tab = open_shop()
+  wrapping = take_hints(tab, :present(:calf), 14)
+  for _ in 0..2 {
+    tab.click("Find bare wood")
+    settle()
+  }
+
+  // The chin is now seen from below.
+  box = tab.bounding_box(css("#stage"))
+  eye = Camera(Orbit { pitch: -0.45 }, Focus.on(wrapping), Spot { x: box.width, y: box.height })
+  Spot { x, y } = eye.spot_of(Vector { x: 3.0, y: 3.5 })
+  for _ in 0..2 {
+    tab.point_at(css("#stage"), x, y)
+    tab.pointer_down()
+    tab.pointer_up()
+  }
+
+  expect counts(tab)[0] == "1 of 38" and says(tab, "That face is covered already.")
 }
