@@ -2,7 +2,7 @@
 import ../rules/moves { Move }
 import ../rules/puzzle { Puzzle }
 import ../rules/refusal { Refusal }
-import ../rules/tally { Star }
+import ../rules/tally { Star, layers_on }
 import ../rules/tools { Target, Tool }
 import ../rules/wrapping { Wrapping }
 
@@ -48,6 +48,8 @@ pub fn for_no_move(tool: Tool, target: Target, wrapping: Wrapping) -> Str {
   match target {
     :square(square) if wrapping.is_on_wood(square) =>
       "That square already lies on the wood. Pick a pale one."
+    // A covered face can be picked while its paper is still swinging down.
+    :face(face) if layers_on(wrapping, face) > 0 => "That face is covered already."
     :face(_) => "No flap reaches that face yet."
     else => for_refusal(:nothing_to_fold)
   }
