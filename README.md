@@ -153,12 +153,14 @@ The code proposes a result, and the move is refused unless these hold. What's pr
 
 An order is designed when it's opened, by a search that its grade and number seed. That was timed by hand in Chromium for all 600: the slowest opened in 0.12 s, and in 0.26 s with 1,000 saved moves.
 
+Pointing at a bare face with Fold may try every fold. In the slowest position of 96,000 random picks, that took about 0.06 s as JavaScript.
+
 ## The code
 
 | In site/src | What it has |
 |-|-|
 | rules/ | The game, in whole numbers, with nearly all the claims. Start at wrapping.stet, and then read moves.stet. walk_ins.stet makes the orders |
-| scene/ | The camera, the swing of a flap, and what the pointer is on |
+| scene/ | The camera, how it finds a face, the swing of a flap, and what the pointer is on |
 | paint/ | The drawing on the two canvases |
 | state/ | The game in play, its animations and what's saved. progress.stet has the claims about saving |
 | views/ | The markup and its handlers |

@@ -1,5 +1,7 @@
 # Reviews
 
+Each review is of the commit that it names. Both bugs below, and the three gaps about Hint, have since been fixed. README.md has the other gaps, as rules or limits.
+
 ## 2027-01-08, of d99a223
 
 One small bug was found. No ordinary play lost work, tore the paper or earned a wrong star. Squares are (column, row), counted from 0 at the top left of the sheet.
