@@ -31,6 +31,7 @@ These are the owner's too.
 - While a hint to fold is showing, picking any square of its yellow flap with Fold makes that fold. Choosing the tool that a hint needs leaves the hint showing.
 - Any other pick of a square takes the nearest hinge, and shows its tear even if one farther off would work. The other fold is made by picking a square next to its hinge.
 - When the pin is in the shopkeeper's square, on his face, and the turn is wrong, Hint says to press "Turn sheet". "Do it" lays the sheet right in one move.
+- Picking the yellow face doesn't turn the sheet, except on Easy, so placing by hand may take two hints. The second says how many times to press "Turn sheet".
 - A player who does by hand what Hint says gets the same parcel as by "Do it".
 - At any zoom, the face that Hint or "Find bare wood" names ends up wholly in the picture, clear of the awning and the advice.
 - After a press of Hint, its words and "Do it" are wholly on the screen.
@@ -50,7 +51,6 @@ These were decided here.
 - The horns and the tail are decoration, and lie flat under the paper.
 - Moving the sheet opens its folds, and keeps its slits.
 - While a hint to lay the sheet is showing, a pick of its yellow square with Place that would be refused lays the sheet as hinted instead.
-- Picking the face that Hint names doesn't turn the sheet, except on Easy. The next hint says how many times to press "Turn sheet".
 - To show a face, the picture zooms out only as far as it has to, and also tries to clear the figures, the button, the gift tag and the top of the screen. It turns until no wood hides the face's middle, so a leg or an ear may still hide a corner.
 - Hint and "Find bare wood" scroll the page only as far as it takes to show their words, and the picture too if they light a face.
 - A press of "Tape all" that mends nothing isn't a change. A press is saved as the single tapes that it's made of, so a tab with the page from before the button can still follow the game.
@@ -84,6 +84,7 @@ The sixth place on the shelf has three grades of order, each numbered 1 to 200. 
 
 - Undo goes back 1,000 steps at most.
 - Picking a folded flap again may be refused, when another of its squares opens it.
+- A refused pick on the mat doesn't scroll the page, so on a short screen its words may be out of sight.
 - Damage to the names in a save can cost that game its stars.
 
 ## What's proved
