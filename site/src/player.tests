@@ -23,6 +23,21 @@ pub fn settle() { wait(1200ms) }
 pub fn counts(tab: BrowserTab) -> List<Text> { tab.texts(css(".counts dd")) }
 pub fn says(tab: BrowserTab, words: Str) -> Bool { tab.has_text(css(".advice"), words) }
 
+pub fn is_on_screen(tab: BrowserTab, target: Str, width: Int, height: Int) -> Bool {
+  box = tab.bounding_box(target)
+  0.0 <= box.x <= F64(width) - box.width and 0.0 <= box.y <= F64(height) - box.height
+}
+
+pub fn scroll_down_to_hint(tab: BrowserTab) {
+  tab.scroll_by(css(".actions"), 0.0, 5000.0)
+  settle()
+}
+
+pub fn scroll_to_top(tab: BrowserTab) {
+  tab.scroll_by(css("h1"), 0.0, -5000.0)
+  settle()
+}
+
 fn size_of(tab: BrowserTab, canvas: Str) -> Spot {
   box = tab.bounding_box(css(canvas))
   Spot { x: box.width, y: box.height }

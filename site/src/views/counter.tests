@@ -1,8 +1,8 @@
 // The shopkeeper's advice, as it's followed by hand.
 import test_tabs { BrowserTab, TestColor, css }
 import ../player {
-  counts, mat_color, on_mat, on_stage, open_order, open_shop, order_stars, pick_square, press_stage,
-  saved, says, settle, take_hint, take_hints, visit,
+  counts, is_on_screen, mat_color, on_mat, on_stage, open_order, open_shop, order_stars, pick_square, press_stage,
+  saved, says, scroll_down_to_hint, settle, take_hint, take_hints, visit,
 }
 import ../rules/jobs { Job }
 import ../rules/moves
@@ -178,16 +178,6 @@ test "a bare face is covered by a pick, though it's far along its flap" {
   press_stage(tab, on_stage(tab, folded, 2.0, 2.0, -0.5, turn: 3.14))
   expect counts(tab)[0] == "22 of 38" and counts(tab)[2] == "24"
   expect mat_colors(tab, :present(:calf)) == by_square
-}
-
-fn scroll_down_to_hint(tab: BrowserTab) {
-  tab.scroll_by(css(".actions"), 0.0, 5000.0)
-  settle()
-}
-
-fn is_on_screen(tab: BrowserTab, target: Str, width: Int, height: Int) -> Bool {
-  box = tab.bounding_box(target)
-  0.0 <= box.x <= F64(width) - box.width and 0.0 <= box.y <= F64(height) - box.height
 }
 
 test "on a short screen, Hint's words and its button come into sight" {

@@ -4,8 +4,8 @@ import test_tabs { BoundingBox, BrowserTab, TestColor, css, wait }
 import ../paint/trimmings { Trimming }
 import ../paint/wood { Anatomy }
 import ../player {
-  on_stage, open_shop, pick_square, place_on_ring, press_stage, says, settle, stage_color,
-  take_hints, visit,
+  counts, is_on_screen, on_stage, open_shop, pick_square, place_on_ring, press_stage, says,
+  scroll_down_to_hint, scroll_to_top, settle, stage_color, take_hints, visit,
 }
 import ../rules/folding { Touch }
 import ../rules/moves { Move }
@@ -196,4 +196,116 @@ test "a face isn't left in the part of the picture that's scrolled off a short s
   settle()
   angle = viewpoint.showing(wrapping.toy, Tally.of(wrapping).bare[0], Orbit {})
   expect tab.bounding_box(css("#stage")).y < -50.0 and is_lit_in_sight(tab, wrapping, chin, angle)
+}
+
+fn open_shop_at(width: Int, height: Int) -> BrowserTab {
+  tab = open_shop()
+  tab.resize(width, height)
+  settle()
+  tab
+}
+
+// A grid of the stage's pixels, which changes with the least zoom. This puts out any light first.
+fn snapshot(tab: BrowserTab) -> List<TestColor> {
+  tab.press("3")
+  settle()
+  box = tab.bounding_box(css("#stage"))
+  List.filled_by(81, i => stage_color(tab, Spot {
+    x: box.width * F64(1 + i % 9) / 10.0,
+    y: box.height * F64(1 + i / 9) / 10.0,
+  }))
+}
+
+fn wood_in(pixels: [TestColor]) -> Int { pixels.count(color => color.a == 255) }
+
+fn press_at_bottom(tab: BrowserTab, button: Str) {
+  scroll_down_to_hint(tab)
+  tab.click(button)
+  settle()
+}
+
+fn press_at_top(tab: BrowserTab, key: Str) {
+  scroll_to_top(tab)
+  tab.press(key)
+  settle()
+}
+
+test "on a phone or a tablet, Hint keeps the giraffe's size" {
+  set_time_limit(3m)
+  (width, height) = each((375, 553), (390, 664), (390, 800), (844, 390), (768, 950))
+  (tab, puzzle) = (open_shop_at(width, height), Present.calf.puzzle())
+  plain = snapshot(tab)
+  press_at_bottom(tab, "Hint")
+  for target in [css("#stage"), css(".advice p"), "Do it"] {
+    expect is_on_screen(tab, target, width, height)
+  }
+
+  expect is_lit_in_sight(tab, puzzle.start(), puzzle.touch.face, Orbit {})
+  expect snapshot(tab) == plain
+}
+
+test "after nine hints on a phone, the giraffe is as large as after a reload" {
+  set_time_limit(3m)
+  tab = open_shop_at(390, 664)
+  for _ in 0..9 {
+    press_at_bottom(tab, "Hint")
+    tab.click("Do it")
+  }
+
+  played = snapshot(tab)
+  tab.reload()
+  expect counts(tab)[0] == "13 of 38" and snapshot(tab) == played
+}
+
+test "Find bare wood keeps the giraffe's size from the bottom of a phone's page" {
+  set_time_limit(3m)
+  (tab, start) = (open_shop_at(390, 664), Present.calf.puzzle().start())
+  press_at_bottom(tab, "Find bare wood")
+  face = start.toy.outside[0]
+  box = tab.bounding_box(css("#stage"))
+  eye = Camera(viewpoint.showing(start.toy, face, Orbit {}), Focus.on(start), Spot {
+    x: box.width,
+    y: box.height,
+  })
+
+  expect is_on_screen(tab, css("#stage"), 390, 664)
+  expect spots_on(face, eye, 0.38).all(spot => is_yellow(stage_color(tab, spot)))
+}
+
+test "Hint keeps a zoom that has its face in the clear, from either end of the page" {
+  set_time_limit(3m)
+  tab = open_shop_at(390, 664)
+  plain = snapshot(tab)
+  zoom_in(tab, notches: 2)
+  zoomed = snapshot(tab)
+  if each(true, false) { press_at_bottom(tab, "Hint") } else { press_at_top(tab, "h") }
+  expect says(tab, "on the yellow face") and wood_in(zoomed) > wood_in(plain)
+  expect snapshot(tab) == zoomed
+}
+
+test "Hint zooms out of the Sleeper just a little, from either end of the page" {
+  set_time_limit(3m)
+  (tab, puzzle) = (open_shop_at(390, 664), Present.sleepy.puzzle())
+  visit(tab, "The Sleeper")
+  plain = snapshot(tab)
+  zoom_in(tab)
+  zoomed = snapshot(tab)
+  press_at_top(tab, "h")
+  from_top = snapshot(tab)
+  zoom_in(tab)
+  press_at_bottom(tab, "Hint")
+  expect is_lit_in_sight(tab, puzzle.start(), puzzle.touch.face, Orbit {})
+  expect snapshot(tab) == from_top
+  expect wood_in(plain) < wood_in(from_top) < wood_in(zoomed)
+}
+
+test "the hint to turn the sheet keeps the giraffe's size too" {
+  set_time_limit(3m)
+  tab = open_shop_at(390, 664)
+  visit(tab, "The Sleeper")
+  press_stage(tab, on_stage(tab, Present.sleepy.puzzle().start(), 2.0, 0.0, 0.5))
+  plain = snapshot(tab)
+  press_at_bottom(tab, "Hint")
+  expect counts(tab)[0] == "27 of 30" and says(tab, "press “Turn sheet” once")
+  expect snapshot(tab) == plain
 }
