@@ -309,3 +309,34 @@ test "the hint to turn the sheet keeps the giraffe's size too" {
   expect counts(tab)[0] == "27 of 30" and says(tab, "press “Turn sheet” once")
   expect snapshot(tab) == plain
 }
+
+test "one press shows the whole chin from the top of a short page, and a second changes nothing" {
+  set_time_limit(3m)
+  tab = open_shop_at(932, 400)
+  wrapping = take_hints(tab, :present(:calf), 15)
+  [chin] = Tally.of(wrapping).bare else panic("only the chin is bare")
+  zoom_in(tab)
+  scroll_to_top(tab)
+  tab.click("Find bare wood")
+  settle()
+  expect is_on_screen(tab, css(".advice"), 932, 400)
+  scrolled = tab.bounding_box(css("#stage"))
+  expect is_lit_in_sight(tab, wrapping, chin, viewpoint.showing(wrapping.toy, chin, Orbit {}))
+  first = snapshot(tab)
+  tab.press("b")
+  settle()
+  expect tab.bounding_box(css("#stage")) == scrolled and snapshot(tab) == first
+}
+
+test "in a tall window, Find bare wood shows the hoof's sole without scrolling" {
+  set_time_limit(3m)
+  tab = open_shop_at(1280, 800)
+  wrapping = take_hints(tab, :present(:calf), 14)
+  sole = Tally.of(wrapping).bare[0]
+  zoom_in(tab)
+  unscrolled = tab.bounding_box(css("#stage"))
+  tab.click("Find bare wood")
+  settle()
+  expect sole.normal == :down and tab.bounding_box(css("#stage")) == unscrolled
+  expect is_lit_in_sight(tab, wrapping, sole, viewpoint.showing(wrapping.toy, sole, Orbit {}))
+}
