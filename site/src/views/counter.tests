@@ -1,8 +1,8 @@
 // The shopkeeper's advice, as it's followed by hand.
 import test_tabs { BrowserTab, TestColor, css }
 import ../player {
-  counts, is_on_screen, mat_color, on_mat, on_stage, open_order, open_shop, order_stars, pick_square, press_stage,
-  saved, says, scroll_down_to_hint, settle, take_hint, take_hints, visit,
+  counts, is_on_screen, mat_color, on_mat, on_stage, open_order, open_shop, order_stars,
+  pick_square, press_stage, saved, says, scroll_down_to_hint, settle, take_hint, take_hints, visit,
 }
 import ../rules/jobs { Job }
 import ../rules/moves

@@ -100,9 +100,24 @@ fn spots_on(face: Face, eye: Camera, reach: F64) -> List<Spot> {
   )
 }
 
+// The pixels by a face's corners. Its middle stands in for any that's behind other wood.
+fn spots_in_view(wrapping: Wrapping, face: Face, eye: Camera) -> List<Spot> {
+  tiles = tiles_of(eye, wrapping.toy.outside, Map())
+  middle = eye.spot_of(Frame.of(Pose.on(face)).center)
+  spots_on(face, eye, 0.38)
+    .map(spot => if hits_at(tiles, spot).first()?.subject == :wood(face) { spot } else { middle })
+}
+
 // Whether the face is lit at all four corners, at some zoom that has it wholly on the screen with
-// nothing over it. This puts the light out, to see which pixels change.
-fn is_lit_in_sight(tab: BrowserTab, wrapping: Wrapping, face: Face, angle: Orbit) -> Bool {
+// nothing over it, and is at least `share` of the greatest such zoom. This puts the light out, to
+// see which pixels change.
+fn is_lit_in_sight(
+  tab: BrowserTab,
+  wrapping: Wrapping,
+  face: Face,
+  angle: Orbit,
+  share: F64 = 0.0,
+) -> Bool {
   stage = tab.bounding_box(css("#stage"))
   awning = BoundingBox { ..tab.bounding_box(css(".counter")), height: 26.0 }
   covers = tab.bounding_boxes(css(".counts, .corner, .gift-tag, .advice")) + [awning]
@@ -115,7 +130,11 @@ fn is_lit_in_sight(tab: BrowserTab, wrapping: Wrapping, face: Face, angle: Orbit
       and not covers.any(it => it.overlaps(dot))
   }))
 
-  lit = clear.map(eye => spots_on(face, eye, 0.38).map(spot => (spot, stage_color(tab, spot))))
+  largest = clear.last() else return false
+  large = clear.filter(eye => eye.scale >= share * largest.scale)
+  lit = large.map(
+    eye => spots_in_view(wrapping, face, eye).map(spot => (spot, stage_color(tab, spot)))
+  )
   tab.press("3")
   settle()
   expect tab.bounding_box(css("#stage")).height == stage.height
@@ -260,16 +279,10 @@ test "after nine hints on a phone, the giraffe is as large as after a reload" {
 test "Find bare wood keeps the giraffe's size from the bottom of a phone's page" {
   set_time_limit(3m)
   (tab, start) = (open_shop_at(390, 664), Present.calf.puzzle().start())
+  plain = snapshot(tab)
   press_at_bottom(tab, "Find bare wood")
-  face = start.toy.outside[0]
-  box = tab.bounding_box(css("#stage"))
-  eye = Camera(viewpoint.showing(start.toy, face, Orbit {}), Focus.on(start), Spot {
-    x: box.width,
-    y: box.height,
-  })
-
-  expect is_on_screen(tab, css("#stage"), 390, 664)
-  expect spots_on(face, eye, 0.38).all(spot => is_yellow(stage_color(tab, spot)))
+  expect is_lit_in_sight(tab, start, start.toy.outside[0], Orbit {})
+  expect snapshot(tab) == plain
 }
 
 test "Hint keeps a zoom that has its face in the clear, from either end of the page" {
@@ -339,4 +352,49 @@ test "in a tall window, Find bare wood shows the hoof's sole without scrolling" 
   settle()
   expect sole.normal == :down and tab.bounding_box(css("#stage")) == unscrolled
   expect is_lit_in_sight(tab, wrapping, sole, viewpoint.showing(wrapping.toy, sole, Orbit {}))
+}
+
+// The moves that this many hints would make, as a save, with the wrapping that results.
+fn save_after_hints(present: Present, count: Int) -> (Text, Wrapping) {
+  puzzle = present.puzzle()
+  var wrapping = puzzle.start(), played = List<Move>()
+  for _ in 0..count {
+    move = puzzle.hint(wrapping) else break
+    next = moves.after(wrapping, move)
+    if Tally.of(next).is_wrapped() { break }
+    wrapping = next
+    played.push(move)
+  }
+
+  start = `{"current": "NAME", "work": {"NAME": {"played": `.replace("NAME", present.name)
+  (start + json.encode(played) + "}}}", wrapping)
+}
+
+test "however the page was scrolled, one press shows the face at the same zoom, near the greatest" {
+  set_time_limit(5m)
+  (width, height) = each((320, 480), (390, 664), (568, 320), (768, 950), (932, 400), (1280, 500))
+  tab = open_shop_at(width, height)
+  tab.set_reduced_motion(true)
+  var dice = random.new(u64(width + height))
+  for key in ["h", "b"] {
+    present = Present.all[dice.below(Present.all.size)]
+    (save, wrapping) = save_after_hints(present, if key == "h" { 0 } else { dice.below(30) })
+    face = if key == "h" { present.puzzle().touch.face } else { Tally.of(wrapping).bare[0] }
+    angle = viewpoint.showing(wrapping.toy, face, Orbit {})
+    tab.store(:local, "progress", save)
+    tab.reload()
+    var pictures = List<List<TestColor>>()
+    for down in [0.0, 50.0 + 400.0 * dice.float(), 5000.0] {
+      zoom_in(tab)
+      scroll_to_top(tab)
+      tab.scroll_by(css("h1"), 0.0, down)
+      tab.press(key)
+      settle()
+      expect is_on_screen(tab, css(".advice"), width, height)
+      expect is_lit_in_sight(tab, wrapping, face, angle, share: 0.75)
+      pictures.push(snapshot(tab))
+    }
+
+    expect pictures.all(picture => picture == pictures[0])
+  }
 }
