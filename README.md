@@ -34,7 +34,8 @@ These are the owner's too.
 - Picking the yellow face doesn't turn the sheet, except on Easy, so placing by hand may take two hints. The second says how many times to press "Turn sheet".
 - A player who does by hand what Hint says gets the same parcel as by "Do it".
 - At any zoom, the face that Hint or "Find bare wood" names ends up wholly in the picture, clear of the awning and the advice.
-- After a press of Hint, its words and "Do it" are wholly on the screen.
+- After one press of either, the face that's named is wholly on the screen, and so is the advice, with any "Do it".
+- The picture zooms out only as far as it must to show that face, so a zoom that has it in the clear stays. The zoom ends the same wherever the page was scrolled before the press.
 - Start over doesn't ask first. The stars stay.
 - Paper that lies print inward counts as cover.
 - "Tape all" mends the slits in one press, placed or not, and never moves or cuts any paper. It's under the mat while Cut is chosen, and is disabled when there's no slit. A press is one change, so one Undo gives back exactly the game that was there before.
@@ -51,7 +52,7 @@ These were decided here.
 - The horns and the tail are decoration, and lie flat under the paper.
 - Moving the sheet opens its folds, and keeps its slits.
 - While a hint to lay the sheet is showing, a pick of its yellow square with Place that would be refused lays the sheet as hinted instead.
-- To show a face, the picture zooms out only as far as it has to, and also tries to clear the figures, the button, the gift tag and the top of the screen. It turns until no wood hides the face's middle, so a leg or an ear may still hide a corner.
+- To show a face, the picture also tries to clear the figures, the button and the gift tag. It turns until no wood hides the face's middle, so a leg or an ear may still hide a corner.
 - Hint and "Find bare wood" scroll the page only as far as it takes to show their words, and the picture too if they light a face.
 - A press of "Tape all" that mends nothing isn't a change. A press is saved as the single tapes that it's made of, so a tab with the page from before the button can still follow the game.
 
@@ -149,7 +150,7 @@ The code proposes a result, and the move is refused unless these hold. What's pr
 - That every giraffe can be wrapped for three stars, that its limit is two more than its par, and that hints finish the job after random play.
 - That doing as Hint says ends as "Do it" does. Its words for placing are followed on every sheet from each wrong turn, and all its hints from random positions.
 - The orders. Each of the 600 is checked against its grade's rules, has a sheet of its own, and is wrapped for three stars both with the player's tools and by hints. That hints finish from any position is tested on random play. A checksum of all their toys, sheets and answers stops a change that would spoil saved games.
-- That Hint's answer is on the screen, and that a yellow face is in sight, in windows of several sizes.
+- That Hint's answer is on the screen, and that a yellow face is in sight at the same zoom from any scroll, in windows of several sizes.
 - The drawing, the pointer, touch, the keys, undo and saving, that a saved game comes back as it was left, and that a flap lands on top. Page tests play in Chromium, and read back the figures, the tag, the saved stars and some pixels of both canvases.
 
 An order is designed when it's opened, by a search that its grade and number seed. That was timed by hand in Chromium for all 600: the slowest opened in 0.12 s, and in 0.26 s with 1,000 saved moves.

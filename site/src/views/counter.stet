@@ -1,10 +1,16 @@
 // The shop's counter, with the toy on it and the shopkeeper's advice below.
+import browser
 import icons { Icon }
 import ../state/game
 import ../state/words
 import ./counts { Counts }
 import ./finale { Finale }
 import ./stage { Stage }
+
+// This scrolls at once, so that the page can be measured next. Window.scroll_into_view acts later.
+fn scroll_now_to(element: Element) {
+  element.scroll_into_view(block: :nearest, behavior: :instant)
+}
 
 pub view Counter() {
   // The advice is scrolled to last, so that it wins if there's no room for the picture too.
@@ -13,8 +19,8 @@ pub view Counter() {
     restart on game.times_asked
 
     await next_draw()
-    if game.named_face is not none { Window.scroll_into_view("stage") }
-    Window.scroll_into_view("advice")
+    if game.named_face is not none { scroll_now_to(document.element("canvas#stage")) }
+    scroll_now_to(document.element("div#advice"))
     if game.named_face is some(face) { stage.turn_to(face) }
   }
 
