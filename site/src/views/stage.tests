@@ -398,3 +398,13 @@ test "however the page was scrolled, one press shows the face at the same zoom, 
     expect pictures.all(picture => picture == pictures[0])
   }
 }
+
+test "the chin is wholly on the screen of a wide phone that shows its browser's bars" {
+  set_time_limit(3m)
+  tab = open_shop_at(915, 340)
+  wrapping = take_hints(tab, :present(:calf), 15)
+  chin = Tally.of(wrapping).bare[0]
+  press_at_top(tab, "b")
+  expect is_on_screen(tab, css(".advice"), 915, 340)
+  expect is_lit_in_sight(tab, wrapping, chin, viewpoint.showing(wrapping.toy, chin, Orbit {}))
+}
