@@ -408,3 +408,26 @@ test "the chin is wholly on the screen of a wide phone that shows its browser's 
   expect is_on_screen(tab, css(".advice"), 915, 340)
   expect is_lit_in_sight(tab, wrapping, chin, viewpoint.showing(wrapping.toy, chin, Orbit {}))
 }
+
+test "however short the window, an answer leaves room on the screen for any face" {
+  set_time_limit(3m)
+  (tab, width) = (open_shop(), each(320, 568, 864, 865, 1280))
+  for height in 240..=440 by 20 {
+    tab.resize(width, height)
+    for key in ["b", "h"] {
+      press_at_top(tab, key)
+      expect is_on_screen(tab, css(".advice"), width, height)
+      stage = tab.bounding_box(css("#stage"))
+      for present in Present.all {
+        // The toy is largest once the paper has closed in on it.
+        parcel = present.puzzle().solved()
+        ball = Focus.on(parcel)
+        for face in parcel.toy.outside {
+          angle = viewpoint.showing(parcel.toy, face, Orbit { zoom: camera.least_zoom })
+          eye = Camera(angle, ball, Spot { x: stage.width, y: stage.height })
+          expect spots_on(face, eye, 0.5).all(spot => 0.0 <= stage.y + spot.y <= F64(height))
+        }
+      }
+    }
+  }
+}
