@@ -54,6 +54,7 @@ These were decided here.
 - While a hint to lay the sheet is showing, a pick of its yellow square with Place that would be refused lays the sheet as hinted instead.
 - To show a face, the picture also tries to clear the figures, the button and the gift tag. It turns until no wood hides the face's middle, so a leg or an ear may still hide a corner.
 - Hint and "Find bare wood" scroll the page only as far as it takes to show their words, and the picture too if they light a face.
+- In a wide window under about 400 pixels high, the picture is made shorter, so that any face can be on the screen with the advice.
 - A press of "Tape all" that mends nothing isn't a change. A press is saved as the single tapes that it's made of, so a tab with the page from before the button can still follow the game.
 
 ### Walk-ins
@@ -150,7 +151,7 @@ The code proposes a result, and the move is refused unless these hold. What's pr
 - That every giraffe can be wrapped for three stars, that its limit is two more than its par, and that hints finish the job after random play.
 - That doing as Hint says ends as "Do it" does. Its words for placing are followed on every sheet from each wrong turn, and all its hints from random positions.
 - The orders. Each of the 600 is checked against its grade's rules, has a sheet of its own, and is wrapped for three stars both with the player's tools and by hints. That hints finish from any position is tested on random play. A checksum of all their toys, sheets and answers stops a change that would spoil saved games.
-- That Hint's answer is on the screen, and that a yellow face is in sight at the same zoom from any scroll, in windows of several sizes.
+- That Hint's answer is on the screen, and that a yellow face is in sight at the same zoom from any scroll, in windows of several sizes. That there's room for any face is tested down to 240 pixels high.
 - The drawing, the pointer, touch, the keys, undo and saving, that a saved game comes back as it was left, and that a flap lands on top. Page tests play in Chromium, and read back the figures, the tag, the saved stars and some pixels of both canvases.
 
 An order is designed when it's opened, by a search that its grade and number seed. That was timed by hand in Chromium for all 600: the slowest opened in 0.12 s, and in 0.26 s with 1,000 saved moves.

@@ -74,6 +74,9 @@ body { background: var(--cream) }
   position: relative;
   display: grid;
   grid-template: minmax(0, 1fr) auto / minmax(0, 1fr);
+  /* At the least zoom the toy is in the stage's middle half. So on a very short screen, three
+     quarters of the stage have to fit above the advice, which takes 4.75rem there and 5.25rem here. */
+  max-height: calc((100svh - 4.75rem) * 4 / 3 + 5.25rem);
   overflow: hidden;
   border-radius: 16px;
   background: radial-gradient(circle at 50% 45%, #eef8f3, #c5e4dc 60%, #a6d2ca);
@@ -211,6 +214,11 @@ canvas { position: absolute; inset: 0; width: 100%; height: 100%; border-radius:
   .shelf .name { position: absolute; width: 1px; overflow: hidden; clip-path: inset(50%) }
 }
 
+/* On the shortest screens, the figures close up to stay above the advice. */
+@media (max-height: 19rem) {
+  .counts { top: 1.75rem; gap: 0 }
+}
+
 /* On a phone, the bench goes below the counter, but its heading goes above. */
 @media (max-width: 54rem) {
   .shop { height: auto; gap: 0.5rem; padding: 0.4rem 0.6rem 1rem }
@@ -222,7 +230,7 @@ canvas { position: absolute; inset: 0; width: 100%; height: 100%; border-radius:
   .order-book [role="alert"] { order: 1; width: 100% }
   .floor { grid-template: none / minmax(0, 1fr); gap: 0.6rem }
 
-  .counter { grid-template-rows: auto min(85vw, 60svh) auto auto }
+  .counter { grid-template-rows: auto min(85vw, 60svh) auto auto; max-height: none }
   .counts { position: static; order: -1; display: flex; justify-content: space-between; gap: 0.3rem; padding: 2rem 0.75rem 0 }
   .counts dt { font-size: 0.7rem }
   .counts dd, .counts > :first-child dd { font-size: 1.3rem }
