@@ -155,6 +155,18 @@ test "undo and redo step through moves, and a refusal isn't a step" {
   expect counts(tab) == ["29 of 38", "0", "31", "2 of 4"]
 }
 
+test "Redo outlasts a refusal and a change of tool, but not a move" {
+  tab = open_shop()
+  _ = place_on_ring(tab)
+  for button in ["Turn sheet", "Undo", "Fold"] { tab.click(button) }
+  pick_square(tab, 7, 6)
+  expect says(tab, "would tear") and tab.is_enabled("Redo")
+  tab.click("Cut")
+  expect says(tab, "would tear") and tab.is_enabled("Redo")
+  stroke(tab, (7.0, 4.0), (9.0, 4.0))
+  expect counts(tab)[3] == "1 of 4" and tab.is_disabled("Redo")
+}
+
 test "a hint is shown before it's taken, and goes once it's out of date" {
   tab = open_shop()
   tab.click("Hint")

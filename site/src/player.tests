@@ -23,6 +23,10 @@ pub fn settle() { wait(1200ms) }
 pub fn counts(tab: BrowserTab) -> List<Text> { tab.texts(css(".counts dd")) }
 pub fn says(tab: BrowserTab, words: Str) -> Bool { tab.has_text(css(".advice"), words) }
 
+pub fn is_chosen(tab: BrowserTab, tool: Str) -> Bool {
+  tab.attribute(tool, "aria-pressed") == "true"
+}
+
 pub fn is_on_screen(tab: BrowserTab, target: Str, width: Int, height: Int) -> Bool {
   box = tab.bounding_box(target)
   0.0 <= box.x <= F64(width) - box.width and 0.0 <= box.y <= F64(height) - box.height

@@ -134,3 +134,34 @@ test "a saved move that's refused costs the moves from there on" {
   tab.reload()
   expect not reports_loss(tab) and counts(tab)[3] == "2 of 4" and shelf_stars(tab)[0] == "★★★"
 }
+
+test "a save names the Sleeper, the Busybody and the Showpiece sleepy, curious and grand" {
+  tab = open_shop()
+  tab.store(
+    :local,
+    "progress",
+    `{"current":"curious","work":{"sleepy":{"played":[],"best_stars":1},"curious":{"played":[],"best_stars":2},"grand":{"played":[],"best_stars":3}}}`,
+  )
+  tab.reload()
+  expect heading(tab) == "The Busybody" and not reports_loss(tab)
+  expect shelf_stars(tab) == ["☆☆☆", "★☆☆", "★★☆", "☆☆☆", "★★★"]
+}
+
+test "a loss is reported on each reload, until choosing a giraffe mends the save" {
+  tab = open_shop()
+  tab.store(
+    :local,
+    "progress",
+    `{"work":{"calf":{"played":[],"best_stars":7},"tall":{"played":[],"best_stars":2}}}`,
+  )
+  for _ in 0..2 {
+    tab.reload()
+    expect reports_loss(tab)
+  }
+
+  visit(tab, "The Sleeper")
+  expect reports_loss(tab)
+  tab.reload()
+  expect not reports_loss(tab) and heading(tab) == "The Sleeper"
+  expect shelf_stars(tab) == ["☆☆☆", "☆☆☆", "☆☆☆", "★★☆", "☆☆☆"]
+}

@@ -1,8 +1,8 @@
 import test_tabs { BrowserTab, css }
 import ../player {
   counts, cut_penciled_slits, is_dark, mat_color, on_mat, open_order, open_shop, order_stars,
-  pick_ring, pick_square, place_on_ring, saved, says, settle, star_sum, take_hint, visit,
-  wrap_by_hints,
+  pick_ring, pick_square, place_on_ring, saved, says, settle, star_sum, take_hint, take_hints,
+  visit, wrap_by_hints,
 }
 import ../rules/orders { Order }
 import ../scene/vector { Spot }
@@ -96,6 +96,19 @@ test "a slit that a fold has pulled apart is left, and the page says why" {
   pick_square(tab, 7, 6)
   for button in ["Cut", "Tape all"] { tab.click(button) }
   expect counts(tab) == ["29 of 38", "0", "31", "0 of 4"]
+}
+
+test "the news that Tape all left slits looks like a refusal, and goes when another tool is chosen" {
+  set_time_limit(3m)
+  tab = open_shop()
+  _ = take_hints(tab, :present(:calf), 9)
+  for button in ["Cut", "Tape all"] { tab.click(button) }
+  expect counts(tab)[0] == "13 of 38" and counts(tab)[3] == "2 of 4"
+  expect says(tab, "Slits whose sides don't meet were left as they are")
+  expect tab.is_visible(css(".advice.refused > svg"))
+  tab.click("Fold")
+  expect says(tab, "Pick a pale flap to fold it down")
+    and not tab.is_visible(css(".advice.refused"))
 }
 
 fn snip_easy_1_below(tab: BrowserTab, column: F64, row: F64) {

@@ -1,7 +1,7 @@
-import test_tabs { css, wait }
+import test_tabs { BrowserTab, TestColor, css, wait }
 import ../player {
-  counts, is_dark, mat_color, on_stage, open_shop, pick_square, says, spare_squares, stage_color,
-  stroke, wrap_the_calf,
+  counts, is_dark, mat_color, on_stage, open_shop, pick_square, says, settle, spare_squares,
+  stage_color, stroke, wrap_by_hints, wrap_the_calf,
 }
 import ../rules/presents { Present }
 
@@ -73,4 +73,30 @@ test "the finished parcel spins, and comes to rest" {
   }
 
   expect departures >= 2 and player.is_red(stage_color(tab, rump))
+}
+
+// The colors of three spots on the wrapped Calf, while it's at rest.
+fn flank_colors(tab: BrowserTab) -> List<TestColor> {
+  parcel = Present.calf.puzzle().solved()
+  [(-0.3, 1.3), (2.0, 2.3), (3.2, 4.2)].map(
+    ((x, y)) => stage_color(tab, on_stage(tab, parcel, x, y, 0.5))
+  )
+}
+
+test "with reduced motion, the parcel spins only when it's asked to" {
+  set_time_limit(3m)
+  tab = open_shop()
+  tab.set_reduced_motion(true)
+  wrap_by_hints(tab)
+  settle()
+  at_rest = flank_colors(tab)
+  tab.press("h")
+  wait(2s)
+  expect says(tab, "Beautiful. Nobody will ever guess what's inside.") and tab.is_disabled("Hint")
+  expect flank_colors(tab) == at_rest and player.is_red(at_rest[0])
+  tab.click("Spin it again")
+  wait(3s)
+  expect flank_colors(tab) != at_rest
+  wait(6s)
+  expect flank_colors(tab) == at_rest
 }

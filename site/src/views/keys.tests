@@ -1,5 +1,5 @@
 import test_tabs { css }
-import ../player { counts, open_shop, point_on_mat, says }
+import ../player { counts, is_chosen, open_shop, place_on_ring, point_on_mat, says }
 
 with test_tabs
 
@@ -42,4 +42,29 @@ test "the keys do nothing while the help is open" {
   for key in ["h", "h"] { tab.press(key) }
   tab.click("Back to the shop")
   expect counts(tab)[0] == "38 of 38"
+}
+
+test "the H key shows a hint and then takes it, and only taking it changes the tool" {
+  tab = open_shop()
+  tab.press("h")
+  expect says(tab, "would lay the sheet flat") and counts(tab)[0] == "38 of 38"
+  tab.press("h")
+  expect counts(tab)[0] == "29 of 38"
+  tab.press("h")
+  expect says(tab, "cut along the yellow line") and is_chosen(tab, "Place")
+  tab.press("h")
+  expect counts(tab)[3] == "1 of 4" and is_chosen(tab, "Cut")
+}
+
+test "the T key turns the sheet only while Place is chosen" {
+  tab = open_shop()
+  _ = place_on_ring(tab)
+  for (tool, bare, loose) in [("Cut", 29, 31), ("Fold", 29, 31), ("Place", 31, 33)] {
+    tab.click(tool)
+    tab.press("t")
+    expect counts(tab)[0] == "{bare} of 38" and counts(tab)[2] == "{loose}"
+  }
+
+  tab.click("Undo")
+  expect counts(tab)[0] == "29 of 38" and counts(tab)[2] == "31"
 }

@@ -8,6 +8,7 @@ import ../player {
   scroll_down_to_hint, scroll_to_top, settle, stage_color, take_hints, visit,
 }
 import ../rules/folding { Touch }
+import ../rules/helpers
 import ../rules/moves { Move }
 import ../rules/pose { Pose }
 import ../rules/presents { Present }
@@ -430,4 +431,21 @@ test "however short the window, an answer leaves room on the screen for any face
       }
     }
   }
+}
+
+test "Find bare wood goes round the bare faces, and then starts again" {
+  set_time_limit(3m)
+  tab = open_shop()
+  wrapping = take_hints(tab, :present(:calf), 14)
+  expect counts(tab)[0] == "2 of 38"
+  (sole, chin) = (helpers.face(0, 0, :down), helpers.face(3, 4, :down))
+  faces = [sole, chin, sole][..each(1, 2, 3)]
+  var angle = Orbit {}
+  for face in faces {
+    tab.click("Find bare wood")
+    settle()
+    angle = viewpoint.showing(wrapping.toy, face, angle)
+  }
+
+  expect is_lit_in_sight(tab, wrapping, faces[faces.size - 1], angle)
 }
