@@ -1,8 +1,8 @@
 import test_tabs { css }
 import ./player {
-  counts, cut_penciled_slits, is_dark, is_golden, is_orange, is_red, mat_color, on_mat, on_stage,
-  open_shop, pick_square, place_on_ring, point_on_mat, press_stage, says, settle, stage_color,
-  stroke,
+  counts, cut_penciled_slits, far_side, half_turn, is_chosen, is_dark, is_golden, is_orange, is_red,
+  mat_color, on_mat, on_stage, open_shop, open_shop_at, pick_ring, pick_square, placed_calf,
+  press_mat, press_stage, says, settle, stage_color, stroke,
 }
 import ./rules/presents { Present }
 
@@ -17,10 +17,10 @@ test "dragging turns the giraffe, and doesn't place the sheet" {
   tab = open_shop()
   start = Present.calf.puzzle().start()
 
-  // This drag makes half a turn, which brings the far cheek around.
-  far_cheek = on_stage(tab, start, 3.2, 4.2, -0.5, turn: 3.14)
+  // Half a turn brings the far cheek around.
+  far_cheek = on_stage(tab, start, 3.2, 4.2, -0.5, orbit: far_side)
   expect not is_golden(stage_color(tab, far_cheek))
-  press_stage(tab, on_stage(tab, start, 3.0, 4.2, 0.5), drag: -349.0)
+  press_stage(tab, on_stage(tab, start, 3.0, 4.2, 0.5), drag: half_turn)
   expect is_golden(stage_color(tab, far_cheek))
   expect counts(tab) == untouched
 }
@@ -28,7 +28,8 @@ test "dragging turns the giraffe, and doesn't place the sheet" {
 test "a placed sheet shows the same stripe on the mat and on the wood" {
   tab = open_shop()
   expect not is_red(mat_color(tab, 4.2, 6.2))
-  flat = place_on_ring(tab)
+  pick_ring(tab)
+  flat = placed_calf()
   expect counts(tab) == on_its_flank
   expect is_red(mat_color(tab, 4.2, 6.2)) and not is_red(mat_color(tab, 4.7, 6.7))
   expect is_red(stage_color(tab, on_stage(tab, flat, -0.3, 1.3, 0.5)))
@@ -39,7 +40,7 @@ test "a placed sheet shows the same stripe on the mat and on the wood" {
 test "the sheet slides, turns and lifts off" {
   tab = open_shop()
   expect tab.is_disabled("Turn sheet")
-  _ = place_on_ring(tab)
+  pick_ring(tab)
 
   // Hung by its tail, the sheet reaches only the shoulder and the foot below it.
   pick_square(tab, 0, 4)
@@ -54,7 +55,7 @@ test "the sheet slides, turns and lifts off" {
 
 test "a fold that would tear is refused and marked, until the slit is cut" {
   tab = open_shop()
-  _ = place_on_ring(tab)
+  pick_ring(tab)
   tab.click("Fold")
   expect not is_orange(mat_color(tab, 6.96, 3.375))
 
@@ -72,7 +73,8 @@ test "a fold that would tear is refused and marked, until the slit is cut" {
 
 test "a flap folds when it's pressed on the stage, and opens when it's pressed again" {
   tab = open_shop()
-  flat = place_on_ring(tab)
+  pick_ring(tab)
+  flat = placed_calf()
   tab.click("Fold")
   press_stage(tab, on_stage(tab, flat, 2.0, 6.0, 0.5))
   expect counts(tab) == ["27 of 38", "0", "29", "0 of 4"]
@@ -91,14 +93,14 @@ test "slits are drawn, counted, limited and taped" {
   tab = open_shop()
   cut_penciled_slits(tab)
   expect counts(tab)[3] == "2 of 4"
-  stroke(tab, (7.5, 1.0), (7.5, 1.0))
+  press_mat(tab, 7.5, 1.0)
   expect says(tab, "cut a piece right off") and counts(tab)[3] == "2 of 4"
-  stroke(tab, (2.0, 5.5), (2.0, 5.5))
-  stroke(tab, (8.0, 7.5), (8.0, 7.5))
+  press_mat(tab, 2.0, 5.5)
+  press_mat(tab, 8.0, 7.5)
   expect is_dark(mat_color(tab, 7.965, 7.5)) and counts(tab)[3] == "4 of 4"
-  stroke(tab, (8.5, 5.0), (8.5, 5.0))
+  press_mat(tab, 8.5, 5.0)
   expect says(tab, "one slit too many") and counts(tab)[3] == "4 of 4"
-  stroke(tab, (8.0, 7.5), (8.0, 7.5))
+  press_mat(tab, 8.0, 7.5)
   expect not is_dark(mat_color(tab, 7.965, 7.5)) and counts(tab)[3] == "3 of 4"
 }
 
@@ -124,23 +126,23 @@ test "a stroke that's interrupted, or joined by a second finger, cuts nothing" {
 
 test "tape that's refused says what would let it stick" {
   tab = open_shop()
-  _ = place_on_ring(tab)
+  pick_ring(tab)
   cut_penciled_slits(tab)
-  for spot in [(2.0, 5.5), (8.0, 7.5)] { stroke(tab, spot, spot) }
+  for (across, down) in [(2.0, 5.5), (8.0, 7.5)] { press_mat(tab, across, down) }
   tab.click("Fold")
   pick_square(tab, 7, 6)
   tab.click("Cut")
 
   // The first is a slit that the fold has pulled apart, and the second is the middle of a long one.
   (spot, advice) = each(((7.5, 4.0), "Open the fold"), ((3.5, 8.0), "from one end"))
-  stroke(tab, spot, spot)
+  press_mat(tab, spot.0, spot.1)
   expect counts(tab) == ["25 of 38", "0", "27", "4 of 4"] and says(tab, advice)
 }
 
 test "undo and redo step through moves, and a refusal isn't a step" {
   tab = open_shop()
   expect tab.is_disabled("Undo") and tab.is_disabled("Start over")
-  _ = place_on_ring(tab)
+  pick_ring(tab)
   tab.click("Fold")
   pick_square(tab, 7, 6)
   tab.click("Undo")
@@ -157,7 +159,7 @@ test "undo and redo step through moves, and a refusal isn't a step" {
 
 test "Redo outlasts a refusal and a change of tool, but not a move" {
   tab = open_shop()
-  _ = place_on_ring(tab)
+  pick_ring(tab)
   for button in ["Turn sheet", "Undo", "Fold"] { tab.click(button) }
   pick_square(tab, 7, 6)
   expect says(tab, "would tear") and tab.is_enabled("Redo")
@@ -181,20 +183,19 @@ test "a hint is shown before it's taken, and goes once it's out of date" {
 
 test "finding bare wood turns to a hidden face" {
   tab = open_shop()
-  flat = place_on_ring(tab)
+  pick_ring(tab)
+  flat = placed_calf()
   stripe = on_stage(tab, flat, -0.3, 1.3, 0.5)
   expect is_red(stage_color(tab, stripe))
   tab.click("Find bare wood")
   tab.click("Find bare wood")
-  player.settle()
+  settle()
   expect says(tab, "Wood still shows") and not is_red(stage_color(tab, stripe))
 }
 
 test "the page fits a phone, and is drawn right on its dense screen" {
-  tab = open_shop()
-  tab.resize(340, 1100, pixel_ratio: 3.0)
-  player.settle()
-  _ = place_on_ring(tab)
+  tab = open_shop_at(340, 1100, pixel_ratio: 3.0)
+  pick_ring(tab)
   expect counts(tab) == on_its_flank and is_red(mat_color(tab, 4.2, 6.2))
   expect not tab.overflows_horizontally(css("html"))
 }
@@ -202,11 +203,11 @@ test "the page fits a phone, and is drawn right on its dense screen" {
 test "the advice leads from each tool to the next" {
   tab = open_shop()
   expect not tab.is_visible("Next: cut")
-  _ = place_on_ring(tab)
+  pick_ring(tab)
   tab.click("Next: cut")
   expect says(tab, "dashed line")
   tab.click("Next: fold")
-  expect tab.attribute("Fold", "aria-pressed") == "true"
+  expect is_chosen(tab, "Fold")
   tab.click("Find bare wood")
   tab.click("Cut")
   expect says(tab, "dashed line")

@@ -4,15 +4,24 @@ import ./rules/jobs { Job }
 import ./rules/moves
 import ./rules/orders { Order }
 import ./rules/presents { Present }
-import ./rules/walk_ins { puzzle_for }
 import ./rules/wrapping { Wrapping }
 import ./scene/aim { Plan }
 import ./scene/camera { Camera, Focus, Orbit }
 import ./scene/vector { Spot, Vector }
 
+pub const calf = Job.present(:calf)
+pub const easy_1 = Job.order(Order { grade: :easy, number: 1 })
+
 pub fn open_shop() -> BrowserTab {
   tab = open_tab("/")
   tab.set_frame_rate(5)
+  settle()
+  tab
+}
+
+pub fn open_shop_at(width: Int, height: Int, pixel_ratio: F64 = 1.0) -> BrowserTab {
+  tab = open_shop()
+  tab.resize(width, height, pixel_ratio: pixel_ratio)
   settle()
   tab
 }
@@ -48,47 +57,58 @@ fn size_of(tab: BrowserTab, canvas: Str) -> Spot {
 }
 
 // The pixel of the mat that's this many squares across and down a job's sheet.
-pub fn on_mat(tab: BrowserTab, across: F64, down: F64, job: Job = :present(:calf)) -> Spot {
+pub fn on_mat(tab: BrowserTab, across: F64, down: F64, job: Job = calf) -> Spot {
   Plan { corner, scale } = Plan(job.puzzle().sheet, size_of(tab, "#mat"))
   Spot { x: corner.x + across * scale, y: corner.y + down * scale }
 }
 
-pub fn point_on_mat(tab: BrowserTab, across: F64, down: F64) {
-  Spot { x, y } = on_mat(tab, across, down)
+pub fn point_on_mat(tab: BrowserTab, across: F64, down: F64, job: Job = calf) {
+  Spot { x, y } = on_mat(tab, across, down, job: job)
   tab.point_at(css("#mat"), x, y)
 }
 
-pub fn mat_color(tab: BrowserTab, across: F64, down: F64, job: Job = :present(:calf)) -> TestColor {
+pub fn mat_color(tab: BrowserTab, across: F64, down: F64, job: Job = calf) -> TestColor {
   Spot { x, y } = on_mat(tab, across, down, job: job)
   tab.color_at(css("#mat"), x, y)
 }
 
-pub fn stroke(tab: BrowserTab, from: (F64, F64), to: (F64, F64)) {
-  point_on_mat(tab, from.0, from.1)
+pub fn stroke(tab: BrowserTab, from: (F64, F64), to: (F64, F64), job: Job = calf) {
+  point_on_mat(tab, from.0, from.1, job: job)
   tab.pointer_down()
-  point_on_mat(tab, to.0, to.1)
+  point_on_mat(tab, to.0, to.1, job: job)
   tab.pointer_up()
 }
 
-pub fn pick_square(tab: BrowserTab, column: Int, row: Int, job: Job = :present(:calf)) {
-  Spot { x, y } = on_mat(tab, F64(column) + 0.5, F64(row) + 0.5, job: job)
-  tab.point_at(css("#mat"), x, y)
+pub fn press_mat(tab: BrowserTab, across: F64, down: F64, job: Job = calf) {
+  point_on_mat(tab, across, down, job: job)
   tab.pointer_down()
   tab.pointer_up()
 }
 
-// The pixel of the stage at which a point shows, once the toy has been turned by this many radians.
+pub fn pick_square(tab: BrowserTab, column: Int, row: Int, job: Job = calf) {
+  press_mat(tab, F64(column) + 0.5, F64(row) + 0.5, job: job)
+}
+
+// The camera through which the stage would show a wrapping, from this orbit.
+pub fn stage_camera(tab: BrowserTab, wrapping: Wrapping, orbit: Orbit) -> Camera {
+  Camera(orbit, Focus.on(wrapping), size_of(tab, "#stage"))
+}
+
+// The pixel of the stage at which a point shows.
 pub fn on_stage(
   tab: BrowserTab,
   wrapping: Wrapping,
   x: F64,
   y: F64,
   z: F64,
-  turn: F64 = 0.0,
+  orbit: Orbit = Orbit {},
 ) -> Spot {
-  orbit = Orbit { yaw: Orbit {}.yaw + turn }
-  Camera(orbit, Focus.on(wrapping), size_of(tab, "#stage")).spot_of(Vector { x, y, z })
+  stage_camera(tab, wrapping, orbit).spot_of(Vector { x, y, z })
 }
+
+// A drag of this many pixels makes half a turn, and leaves the stage at `far_side`.
+pub const half_turn = -349.0
+pub const far_side = Orbit { yaw: Orbit {}.yaw + 3.14 }
 
 pub fn stage_color(tab: BrowserTab, spot: Spot) -> TestColor {
   tab.color_at(css("#stage"), spot.x, spot.y)
@@ -102,17 +122,17 @@ pub fn press_stage(tab: BrowserTab, spot: Spot, drag: F64 = 0.0) {
   settle()
 }
 
-// Presses the ring on the calf's shoulder, and gives the wrapping that should result.
-pub fn place_on_ring(tab: BrowserTab) -> Wrapping {
-  puzzle = Present.calf.puzzle()
-  press_stage(tab, on_stage(tab, puzzle.start(), 2.0, 1.0, 0.5))
-  moves.after(puzzle.start(), :place(puzzle.touch))
-}
-
-pub fn pick_ring(tab: BrowserTab, order: Order) {
-  puzzle = puzzle_for(order)
+// Presses the ring on the wood, while the sheet is untouched. Every ring faces south.
+pub fn pick_ring(tab: BrowserTab, job: Job = calf) {
+  puzzle = job.puzzle()
   Vector { x, y, z } = Vector.at(puzzle.touch.face.cube)
   press_stage(tab, on_stage(tab, puzzle.start(), x, y, z + 0.5))
+}
+
+// What picking the Calf's ring should lead to.
+pub fn placed_calf() -> Wrapping {
+  puzzle = calf.puzzle()
+  moves.after(puzzle.start(), :place(puzzle.touch))
 }
 
 pub fn cut_penciled_slits(tab: BrowserTab) {
@@ -124,7 +144,7 @@ pub fn cut_penciled_slits(tab: BrowserTab) {
 // Presses squares in the order in which the paper reaches them, until no wood shows. It goes by
 // what the mat shows, where a loose square is pale.
 pub fn wrap_the_calf(tab: BrowserTab) {
-  _ = place_on_ring(tab)
+  pick_ring(tab)
   cut_penciled_slits(tab)
   tab.click("Fold")
   parcel = Present.calf.puzzle().solved()

@@ -1,7 +1,7 @@
 import test_tabs { BrowserTab, css }
 import ../player {
-  counts, enter_number, heading, is_untouched, open_order, open_shop, order_stars, star_sum,
-  take_hint, visit, wrap_by_hints,
+  counts, enter_number, heading, is_chosen, is_untouched, open_order, open_shop, order_stars,
+  star_sum, take_hint, visit, wrap_by_hints,
 }
 
 with test_tabs
@@ -53,7 +53,7 @@ test "the eleventh order to be played costs the first its moves, but not its sta
   enter_number(tab, "1")
   expect is_untouched(tab) and order_stars(tab) == "★★★" and star_sum(tab) == "★ 3"
   enter_number(tab, "2")
-  expect not is_untouched(tab) and tab.attribute("Fold", "aria-pressed") == "true"
+  expect not is_untouched(tab) and is_chosen(tab, "Fold")
   visit(tab, "The Calf")
   expect counts(tab)[0] == "29 of 38"
 }

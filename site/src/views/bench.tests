@@ -1,15 +1,11 @@
 import test_tabs { BrowserTab, css }
 import ../player {
-  counts, cut_penciled_slits, is_dark, mat_color, on_mat, open_order, open_shop, order_stars,
-  pick_ring, pick_square, place_on_ring, saved, says, settle, star_sum, take_hint, take_hints,
-  visit, wrap_by_hints,
+  calf, counts, cut_penciled_slits, easy_1, is_chosen, is_dark, mat_color, open_order, open_shop,
+  open_shop_at, order_stars, pick_ring, pick_square, press_mat, saved, says, settle, star_sum,
+  take_hint, take_hints, visit, wrap_by_hints,
 }
-import ../rules/orders { Order }
-import ../scene/vector { Spot }
 
 with test_tabs
-
-const easy_1 = Order { grade: :easy, number: 1 }
 
 // How each square's length of the calf's penciled lines is drawn, going by a dash and a gap.
 fn penciled_lines(tab: BrowserTab) -> List<Text> {
@@ -24,16 +20,9 @@ fn penciled_lines(tab: BrowserTab) -> List<Text> {
   })
 }
 
-fn open_sharp_shop() -> BrowserTab {
-  tab = open_shop()
-  tab.resize(1280, 800, pixel_ratio: 3.0)
-  settle()
-  tab
-}
-
 test "Tape all comes with the scissors, and mends a sheet that isn't placed" {
   set_time_limit(3m)
-  tab = open_sharp_shop()
+  tab = open_shop_at(1280, 800, pixel_ratio: 3.0)
   tab.click("Cut")
   expect tab.is_disabled("Tape all")
   cut_penciled_slits(tab)
@@ -49,13 +38,13 @@ test "Tape all comes with the scissors, and mends a sheet that isn't placed" {
 
 test "a press leaves the sheet placed, and is one step to undo and redo" {
   set_time_limit(3m)
-  tab = open_sharp_shop()
-  _ = place_on_ring(tab)
+  tab = open_shop_at(1280, 800, pixel_ratio: 3.0)
+  pick_ring(tab)
   cut_penciled_slits(tab)
   before = saved(tab)
   tab.click("Tape all")
   expect counts(tab) == ["29 of 38", "0", "31", "0 of 4"] and not says(tab, "don't meet")
-  expect tab.attribute("Cut", "aria-pressed") == "true"
+  expect is_chosen(tab, "Cut")
   tab.click("Hint")
   expect says(tab, "cut along the yellow line")
   tab.click("Undo")
@@ -67,7 +56,7 @@ test "a press leaves the sheet placed, and is one step to undo and redo" {
 
 test "a press leaves the folds" {
   tab = open_shop()
-  _ = place_on_ring(tab)
+  pick_ring(tab)
   cut_penciled_slits(tab)
   tab.click("Fold")
   pick_square(tab, 7, 0)
@@ -78,7 +67,7 @@ test "a press leaves the folds" {
 
 test "a slit that a fold has pulled apart is left, and the page says why" {
   tab = open_shop()
-  _ = place_on_ring(tab)
+  pick_ring(tab)
   cut_penciled_slits(tab)
   tab.click("Fold")
   pick_square(tab, 7, 6)
@@ -101,7 +90,7 @@ test "a slit that a fold has pulled apart is left, and the page says why" {
 test "the news that Tape all left slits looks like a refusal, and goes when another tool is chosen" {
   set_time_limit(3m)
   tab = open_shop()
-  _ = take_hints(tab, :present(:calf), 9)
+  _ = take_hints(tab, calf, 9)
   for button in ["Cut", "Tape all"] { tab.click(button) }
   expect counts(tab)[0] == "13 of 38" and counts(tab)[3] == "2 of 4"
   expect says(tab, "Slits whose sides don't meet were left as they are")
@@ -111,26 +100,19 @@ test "the news that Tape all left slits looks like a refusal, and goes when anot
     and not tab.is_visible(css(".advice.refused"))
 }
 
-fn snip_easy_1_below(tab: BrowserTab, column: F64, row: F64) {
-  Spot { x, y } = on_mat(tab, column + 0.5, row + 1.0, job: :order(easy_1))
-  tab.point_at(css("#mat"), x, y)
-  tab.pointer_down()
-  tab.pointer_up()
-}
-
 test "a press gives back the whole limit" {
   tab = open_shop()
   visit(tab, "Walk-ins")
-  pick_ring(tab, easy_1)
+  pick_ring(tab, job: easy_1)
   tab.click("Cut")
-  for (column, row) in [(5.0, 4.0), (1.0, 5.0), (5.0, 6.0), (1.0, 7.0)] {
-    snip_easy_1_below(tab, column, row)
+  for (across, down) in [(5.5, 5.0), (1.5, 6.0), (5.5, 7.0), (1.5, 8.0)] {
+    press_mat(tab, across, down, job: easy_1)
   }
 
-  snip_easy_1_below(tab, 3.0, 8.0)
+  press_mat(tab, 3.5, 9.0, job: easy_1)
   expect counts(tab)[3] == "4 of 4" and says(tab, "one slit too many")
   tab.click("Tape all")
-  snip_easy_1_below(tab, 3.0, 8.0)
+  press_mat(tab, 3.5, 9.0, job: easy_1)
   expect counts(tab)[3] == "1 of 4" and counts(tab)[0] == "27 of 34"
 }
 

@@ -1,13 +1,13 @@
 // The shopkeeper's advice, as it's followed by hand.
 import test_tabs { BrowserTab, TestColor, css }
 import ../player {
-  counts, is_on_screen, mat_color, on_mat, on_stage, open_order, open_shop, order_stars,
-  pick_square, press_stage, saved, says, scroll_down_to_hint, settle, take_hint, take_hints, visit,
+  calf, counts, far_side, half_turn, is_chosen, is_on_screen, mat_color, on_stage, open_order,
+  open_shop, order_stars, pick_ring, pick_square, point_on_mat, press_stage, saved, says,
+  scroll_down_to_hint, settle, take_hint, take_hints, visit,
 }
 import ../rules/jobs { Job }
 import ../rules/moves
 import ../rules/orders { Order }
-import ../rules/presents { Present }
 import ../rules/sheet { Square }
 import ../rules/tools { Preview }
 import ../rules/wrapping { Wrapping }
@@ -52,15 +52,14 @@ fn pick_by_keys(tab: BrowserTab, wrapping: Wrapping, square: Square) {
 test "the yellow flap stays lit as Fold is chosen and it's pointed at, until another tool is" {
   set_time_limit(3m)
   (tab, _) = start_medium_1()
-  expect tab.attribute("Cut", "aria-pressed") == "true" and counts(tab)[0] == "34 of 42"
+  expect is_chosen(tab, "Cut") and counts(tab)[0] == "34 of 42"
   plain = mat_colors(tab, medium_1)
   tab.click("Hint")
   lit = mat_colors(tab, medium_1)
   expect lit != plain
   tab.click("Fold")
   expect says(tab, "fold the yellow flap") and mat_colors(tab, medium_1) == lit
-  Spot { x, y } = on_mat(tab, 6.5, 12.5, job: medium_1)
-  tab.point_at(css("#mat"), x, y)
+  point_on_mat(tab, 6.5, 12.5, job: medium_1)
   expect mat_colors(tab, medium_1) == lit
   tab.click("Cut")
   expect not tab.is_visible("Do it") and mat_colors(tab, medium_1) == plain
@@ -139,7 +138,7 @@ test "Hint says to turn a sheet that's on the right face the wrong way round" {
     expect says(tab, "would lay the sheet flat, with the yellow square on the yellow face.")
   }
 
-  press_stage(tab, on_stage(tab, Present.sleepy.puzzle().start(), 2.0, 0.0, 0.5))
+  pick_ring(tab, job: :present(:sleepy))
   tab.click("Hint")
   expect counts(tab)[0] == "27 of 30" and says(tab, "press “Turn sheet”")
   for button in ["Turn sheet", "Hint"] { tab.click(button) }
@@ -162,22 +161,21 @@ test "the hint to turn stays while Place is fetched, and its count is right" {
 test "a bare face is covered by a pick, though it's far along its flap" {
   set_time_limit(3m)
   tab = open_shop()
-  slit = take_hints(tab, :present(:calf), 3)
+  slit = take_hints(tab, calf, 3)
   tab.click("Fold")
   pick_square(tab, 3, 6)
   first = moves.for_square(slit, Square { column: 3, row: 6 }) else panic("it should fold")
   folded = moves.after(slit, first)
   pick_square(tab, 2, 6)
-  by_square = mat_colors(tab, :present(:calf))
+  by_square = mat_colors(tab, calf)
   tab.click("Undo")
 
-  // This drag makes half a turn.
-  press_stage(tab, Spot { x: 600.0, y: 300.0 }, drag: -349.0)
-  press_stage(tab, on_stage(tab, folded, 2.0, 1.0, -0.5, turn: 3.14))
+  press_stage(tab, Spot { x: 600.0, y: 300.0 }, drag: half_turn)
+  press_stage(tab, on_stage(tab, folded, 2.0, 1.0, -0.5, orbit: far_side))
   expect says(tab, "No flap reaches that face yet") and counts(tab)[0] == "27 of 38"
-  press_stage(tab, on_stage(tab, folded, 2.0, 2.0, -0.5, turn: 3.14))
+  press_stage(tab, on_stage(tab, folded, 2.0, 2.0, -0.5, orbit: far_side))
   expect counts(tab)[0] == "22 of 38" and counts(tab)[2] == "24"
-  expect mat_colors(tab, :present(:calf)) == by_square
+  expect mat_colors(tab, calf) == by_square
 }
 
 test "on a short screen, Hint's words and its button come into sight" {
@@ -232,16 +230,14 @@ test "every answer is on the screen, with the picture if it names a face, howeve
 test "a face that's picked again while its flap is in the air isn't said to be out of reach" {
   set_time_limit(3m)
   tab = open_shop()
-  wrapping = take_hints(tab, :present(:calf), 14)
+  wrapping = take_hints(tab, calf, 14)
   for _ in 0..2 {
     tab.click("Find bare wood")
     settle()
   }
 
   // The chin is now seen from below.
-  box = tab.bounding_box(css("#stage"))
-  eye = Camera(Orbit { pitch: -0.45 }, Focus.on(wrapping), Spot { x: box.width, y: box.height })
-  Spot { x, y } = eye.spot_of(Vector { x: 3.0, y: 3.5 })
+  Spot { x, y } = on_stage(tab, wrapping, 3.0, 3.5, 0.0, orbit: Orbit { pitch: -0.45 })
   for _ in 0..2 {
     tab.point_at(css("#stage"), x, y)
     tab.pointer_down()

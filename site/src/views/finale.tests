@@ -1,7 +1,7 @@
 import test_tabs { BrowserTab, TestColor, css, wait }
 import ../player {
-  counts, is_dark, mat_color, on_stage, open_shop, pick_square, says, settle, spare_squares,
-  stage_color, stroke, wrap_by_hints, wrap_the_calf,
+  counts, is_dark, is_red, mat_color, on_stage, open_shop, pick_square, press_mat, says, settle,
+  spare_squares, stage_color, visit, wrap_by_hints, wrap_the_calf,
 }
 import ../rules/presents { Present }
 
@@ -24,7 +24,7 @@ test "the calf is wrapped by the fold that covers its last face, and no sooner" 
   expect is_dark(mat_color(tab, 0.28, 4.55))
 
   tab.click("Cut")
-  stroke(tab, (8.0, 7.5), (8.0, 7.5))
+  press_mat(tab, 8.0, 7.5)
   expect tab.texts(stars) == ["★ No wood shows", "★ No flap left loose", "☆ No more slits than par"]
 }
 
@@ -34,11 +34,7 @@ test "the gift tag shows exactly while no face is bare" {
   always(
     () => tab.is_visible("Wrapped!") == counts(tab)[0].starts_with("0 of"),
     () => {
-      while tab.is_enabled("Hint") {
-        tab.click("Hint")
-        tab.click("Do it")
-      }
-
+      wrap_by_hints(tab)
       expect tab.is_visible("Wrapped!")
       pick_square(tab, 7, 0)
       expect not tab.is_visible("Wrapped!")
@@ -52,7 +48,7 @@ test "the gift tag shows exactly while no face is bare" {
   )
 
   tab.reload()
-  tab.click(css("[role=tab]", showing: "The Calf"))
+  visit(tab, "The Calf")
   expect tab.is_visible("Wrapped!")
 }
 
@@ -72,7 +68,7 @@ test "the finished parcel spins, and comes to rest" {
     was_there = is_there
   }
 
-  expect departures >= 2 and player.is_red(stage_color(tab, rump))
+  expect departures >= 2 and is_red(stage_color(tab, rump))
 }
 
 // The colors of three spots on the wrapped Calf, while it's at rest.
@@ -93,7 +89,7 @@ test "with reduced motion, the parcel spins only when it's asked to" {
   tab.press("h")
   wait(2s)
   expect says(tab, "Beautiful. Nobody will ever guess what's inside.") and tab.is_disabled("Hint")
-  expect flank_colors(tab) == at_rest and player.is_red(at_rest[0])
+  expect flank_colors(tab) == at_rest and is_red(at_rest[0])
   tab.click("Spin it again")
   wait(3s)
   expect flank_colors(tab) != at_rest

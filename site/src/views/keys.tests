@@ -1,5 +1,5 @@
 import test_tabs { css }
-import ../player { counts, is_chosen, open_shop, place_on_ring, point_on_mat, says }
+import ../player { counts, is_chosen, open_shop, pick_ring, point_on_mat, says }
 
 with test_tabs
 
@@ -58,7 +58,7 @@ test "the H key shows a hint and then takes it, and only taking it changes the t
 
 test "the T key turns the sheet only while Place is chosen" {
   tab = open_shop()
-  _ = place_on_ring(tab)
+  pick_ring(tab)
   for (tool, bare, loose) in [("Cut", 29, 31), ("Fold", 29, 31), ("Place", 31, 33)] {
     tab.click(tool)
     tab.press("t")

@@ -1,7 +1,6 @@
 import test_tabs { TestColor }
 import ../player {
-  counts, is_dark, is_orange, mat_color, on_stage, open_shop, place_on_ring, point_on_mat,
-  stage_color,
+  counts, is_dark, is_orange, mat_color, on_stage, open_shop, pick_ring, point_on_mat, stage_color,
 }
 import ../rules/presents { Present }
 
@@ -19,7 +18,7 @@ test "the pencil marks are where the answer needs them" {
 
 test "pointing at a flap lights all of it, and warns of a tear" {
   tab = open_shop()
-  _ = place_on_ring(tab)
+  pick_ring(tab)
   tab.click("Fold")
   point_on_mat(tab, 3.5, 6.5)
   expect is_lit(mat_color(tab, 0.2, 4.2)) and not is_lit(mat_color(tab, 8.2, 6.2))

@@ -1,16 +1,14 @@
 import test_tabs { BrowserTab, css, open_tab, role }
 import ../player {
-  counts, enter_number, heading, is_untouched, on_stage, open_order, open_shop, order_stars,
-  pick_ring, says, settle, stage_color, star_sum, take_hint, visit, wrap_by_hints,
+  counts, easy_1, enter_number, heading, is_chosen, is_untouched, mat_color, on_stage, open_order,
+  open_shop, order_stars, pick_ring, says, settle, stage_color, star_sum, take_hint, visit,
+  wrap_by_hints,
 }
+import ../rules/jobs { Job }
 import ../rules/sheet { Joint }
-import ../rules/walk_ins { puzzle_for }
-import ../scene/aim { Plan }
 import ../scene/vector { Spot, Vector }
 
 with test_tabs
-
-const easy_1 = Order { grade: :easy, number: 1 }
 
 test "the first walk-in is placed by its ring, and wrapped by hints" {
   set_time_limit(3m)
@@ -18,7 +16,7 @@ test "the first walk-in is placed by its ring, and wrapped by hints" {
   visit(tab, "Walk-ins")
   expect heading(tab) == "Easy 1" and counts(tab) == ["34 of 34", "0", "38", "0 of 4"]
   expect star_sum(tab) == "★ 0" and order_stars(tab) == "☆☆☆"
-  pick_ring(tab, easy_1)
+  pick_ring(tab, job: easy_1)
   tab.click("Hint")
   expect says(tab, "cut along the yellow line")
   wrap_by_hints(tab)
@@ -30,20 +28,18 @@ test "the first walk-in is placed by its ring, and wrapped by hints" {
 }
 
 // Whether a ring shows on the wood and on the sheet, and whether each slit is dashed.
-fn pencil_marks(tab: BrowserTab, order: Order) -> (Bool, Bool, List<Bool>) {
+fn pencil_marks(tab: BrowserTab, job: Job) -> (Bool, Bool, List<Bool>) {
   settle()
-  (puzzle, box) = (puzzle_for(order), tab.bounding_box(css("#mat")))
-  plan = Plan(puzzle.sheet, Spot { x: box.width, y: box.height })
+  puzzle = job.puzzle()
   Vector { x, y, z } = Vector.at(puzzle.touch.face.cube)
   on_wood = stage_color(tab, on_stage(tab, puzzle.start(), x, y + 0.32, z + 0.5))
-  middle = plan.tile(puzzle.touch.square).center
-  on_sheet = tab.color_at(css("#mat"), middle.x, middle.y + 0.32 * plan.scale)
+  ringed = puzzle.touch.square
+  on_sheet = mat_color(tab, F64(ringed.column) + 0.5, F64(ringed.row) + 0.82, job: job)
   dashes = puzzle.slits.map(slit => {
     // This is the middle of a dash, just inside the first square.
     Joint { first, second } = slit[0]
-    (across, down) = if first.row == second.row { (0.482, 0.125) } else { (0.125, 0.482) }
-    Spot { x: left, y: top } = plan.tile(first).center
-    tab.color_at(css("#mat"), left + across * plan.scale, top + down * plan.scale).r < 100
+    (across, down) = if first.row == second.row { (0.982, 0.625) } else { (0.625, 0.982) }
+    mat_color(tab, F64(first.column) + across, F64(first.row) + down, job: job).r < 100
   })
 
   (on_wood.b > on_wood.r + 100, on_sheet.b > on_sheet.r + 100, dashes)
@@ -54,7 +50,7 @@ test "only Hard has its slits dashed, and only the others have rings" {
   (tab, grade) = (open_shop(), each(Grade.all))
   tab.resize(1280, 800, pixel_ratio: 3.0)
   open_order(tab, grade.title, 200)
-  (on_wood, on_sheet, dashes) = pencil_marks(tab, Order { grade, number: 200 })
+  (on_wood, on_sheet, dashes) = pencil_marks(tab, :order(Order { grade, number: 200 }))
   expect on_wood == (grade != :hard) and on_sheet == (grade != :hard)
   expect dashes.all(is_dashed => is_dashed == (grade == :hard))
 }
@@ -134,7 +130,7 @@ test "the keyboard can choose an order, and typing sets off no shortcut" {
   tab.press_in("Medium", "enter")
   tab.type("Number", "")
   for key in ["h", "h", "b", "backspace", "backspace", "backspace", "2", "3"] { tab.press(key) }
-  expect is_untouched(tab) and tab.attribute("Place", "aria-pressed") == "true"
+  expect is_untouched(tab) and is_chosen(tab, "Place")
   tab.press("enter")
   expect heading(tab) == "Medium 23" and tab.is_focused("Number")
   for key in ["tab", "tab", "enter", "enter"] { tab.press(key) }

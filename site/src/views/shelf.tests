@@ -1,6 +1,8 @@
 import random
 import test_tabs { BrowserTab, css }
-import ../player { counts, cut_penciled_slits, open_shop, pick_square, place_on_ring }
+import ../player {
+  counts, cut_penciled_slits, open_shop, pick_ring, pick_square, take_hint, visit, wrap_by_hints,
+}
 import ../rules/moves
 import ../rules/presents { Present }
 import ../rules/tally { Tally }
@@ -8,34 +10,28 @@ import ../rules/wrapping { Wrapping }
 
 with test_tabs
 
-fn choose(tab: BrowserTab, title: Str) { tab.click(css("[role=tab]", showing: title)) }
-
 test "each present keeps its work through a switch and a reload" {
   tab = open_shop()
-  _ = place_on_ring(tab)
+  pick_ring(tab)
   cut_penciled_slits(tab)
-  choose(tab, "The Calf")
+  visit(tab, "The Calf")
   expect tab.is_enabled("Undo")
-  choose(tab, "The Showpiece")
+  visit(tab, "The Showpiece")
   expect counts(tab) == ["82 of 82", "0", "86", "0 of 9"] and tab.is_disabled("Undo")
   tab.reload()
   expect counts(tab)[0] == "82 of 82"
-  choose(tab, "The Calf")
+  visit(tab, "The Calf")
   expect counts(tab) == ["29 of 38", "0", "31", "2 of 4"]
 }
 
 test "stars outlast starting over, and play in another tab" {
   set_time_limit(3m)
   (other, tab) = (open_shop(), open_shop())
-  choose(tab, "The Sleeper")
-  while tab.is_enabled("Hint") {
-    tab.click("Hint")
-    tab.click("Do it")
-  }
-
+  visit(tab, "The Sleeper")
+  wrap_by_hints(tab)
   tab.click("Next present")
   expect counts(tab)[0] == "42 of 42"
-  choose(tab, "The Sleeper")
+  visit(tab, "The Sleeper")
   tab.click("Start over")
   cut_penciled_slits(other)
   tab.reload()
@@ -47,8 +43,7 @@ test "no star is saved until the last face is covered, and another tab can't tak
   (other, tab) = (open_shop(), open_shop())
   while counts(tab)[0] != "0 of 38" {
     expect tab.texts(css(".stars"))[0] == "☆☆☆"
-    tab.click("Hint")
-    tab.click("Do it")
+    take_hint(tab)
   }
 
   stars: List<Text> = [
@@ -69,7 +64,7 @@ test "no star is saved until the last face is covered, and another tab can't tak
 
 test "a click in a tab that was left open doesn't erase the work done in another" {
   (idle, tab) = (open_shop(), open_shop())
-  _ = place_on_ring(tab)
+  pick_ring(tab)
   cut_penciled_slits(tab)
 
   // This square has the pin already, so picking it changes nothing.
@@ -81,10 +76,10 @@ test "a click in a tab that was left open doesn't erase the work done in another
 test "play on another giraffe leaves a tab's game alone, even if that couldn't be saved" {
   (other, tab) = (open_shop(), open_shop())
   tab.set_storage_full(each(false, true))
-  _ = place_on_ring(tab)
+  pick_ring(tab)
   tab.set_storage_full(false)
-  choose(other, "The Sleeper")
-  for button in ["Hint", "Do it"] { other.click(button) }
+  visit(other, "The Sleeper")
+  take_hint(other)
   expect counts(tab) == ["29 of 38", "0", "31", "0 of 4"] and tab.is_enabled("Undo")
 }
 
@@ -116,7 +111,7 @@ test "tabs that take turns play one game, and each can undo only its own latest 
           tab.click("Start over")
           game = puzzle.start()
         } else {
-          for button in ["Hint", "Do it"] { tab.click(button) }
+          take_hint(tab)
           game = moves.after(game, puzzle.hint(game) else panic("the calf takes more moves"))
         }
 
@@ -131,7 +126,7 @@ test "tabs that take turns play one game, and each can undo only its own latest 
 }
 
 fn look_at_another(tab: BrowserTab) {
-  for title in ["The Sleeper", "The Calf"] { choose(tab, title) }
+  for title in ["The Sleeper", "The Calf"] { visit(tab, title) }
 }
 
 test "a save that can't be read gives a fresh shop" {

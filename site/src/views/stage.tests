@@ -4,8 +4,9 @@ import test_tabs { BoundingBox, BrowserTab, TestColor, css, wait }
 import ../paint/trimmings { Trimming }
 import ../paint/wood { Anatomy }
 import ../player {
-  counts, is_on_screen, on_stage, open_shop, pick_square, place_on_ring, press_stage, says,
-  scroll_down_to_hint, scroll_to_top, settle, stage_color, take_hints, visit,
+  calf, counts, is_on_screen, on_stage, open_shop, open_shop_at, pick_ring, pick_square,
+  placed_calf, press_stage, says, scroll_down_to_hint, scroll_to_top, settle, stage_camera,
+  stage_color, take_hints, visit,
 }
 import ../rules/folding { Touch }
 import ../rules/helpers
@@ -28,7 +29,8 @@ fn is_yellow(color: TestColor) -> Bool { color.g > 200 and color.g > color.b + 5
 
 test "a hint's yellow face shows when there's paper on it" {
   (tab, puzzle) = (open_shop(), Present.calf.puzzle())
-  flat = place_on_ring(tab)
+  pick_ring(tab)
+  flat = placed_calf()
   pick_square(tab, 7, 4)
   slid = moves.after(flat, :place(Touch { ..puzzle.touch, square: Square { column: 7, row: 4 } }))
   shoulder = on_stage(tab, slid, 2.35, 1.35, 0.5)
@@ -70,11 +72,7 @@ test "the face that a hint names is seen to be yellow, wherever the paper and th
     settle()
 
     orbit = viewpoint.showing(puzzle.toy, face, Orbit {}.dragged(drag, 0.0))
-    box = tab.bounding_box(css("#stage"))
-    eye = Camera(orbit, Focus.on(moves.after(puzzle.start(), move)), Spot {
-      x: box.width,
-      y: box.height,
-    })
+    eye = stage_camera(tab, moves.after(puzzle.start(), move), orbit)
 
     // A corner of the face is clear of the pin and the blue ring.
     corner = Vector.at(face.cube).plus(Vector { x: 0.35, y: 0.35, z: 0.5 })
@@ -152,7 +150,7 @@ test "Find bare wood shows the whole of each face, though the player has zoomed 
   set_time_limit(3m)
   tab = open_shop()
   tab.resize(each(1280, 390), 800)
-  wrapping = take_hints(tab, :present(:calf), 14)
+  wrapping = take_hints(tab, calf, 14)
   bare = Tally.of(wrapping).bare
   expect bare.size == 2
   last = each(0, 1)
@@ -207,7 +205,7 @@ test "a face isn't left in the part of the picture that's scrolled off a short s
   set_time_limit(3m)
   tab = open_shop()
   tab.resize(932, 400)
-  wrapping = take_hints(tab, :present(:calf), 14)
+  wrapping = take_hints(tab, calf, 14)
   chin = Tally.of(wrapping).bare[1]
   tab.press("b")
   settle()
@@ -216,13 +214,6 @@ test "a face isn't left in the part of the picture that's scrolled off a short s
   settle()
   angle = viewpoint.showing(wrapping.toy, Tally.of(wrapping).bare[0], Orbit {})
   expect tab.bounding_box(css("#stage")).y < -50.0 and is_lit_in_sight(tab, wrapping, chin, angle)
-}
-
-fn open_shop_at(width: Int, height: Int) -> BrowserTab {
-  tab = open_shop()
-  tab.resize(width, height)
-  settle()
-  tab
 }
 
 // A grid of the stage's pixels, which changes with the least zoom. This puts out any light first.
@@ -317,7 +308,7 @@ test "the hint to turn the sheet keeps the giraffe's size too" {
   set_time_limit(3m)
   tab = open_shop_at(390, 664)
   visit(tab, "The Sleeper")
-  press_stage(tab, on_stage(tab, Present.sleepy.puzzle().start(), 2.0, 0.0, 0.5))
+  pick_ring(tab, job: :present(:sleepy))
   plain = snapshot(tab)
   press_at_bottom(tab, "Hint")
   expect counts(tab)[0] == "27 of 30" and says(tab, "press “Turn sheet” once")
@@ -327,7 +318,7 @@ test "the hint to turn the sheet keeps the giraffe's size too" {
 test "one press shows the whole chin from the top of a short page, and a second changes nothing" {
   set_time_limit(3m)
   tab = open_shop_at(932, 400)
-  wrapping = take_hints(tab, :present(:calf), 15)
+  wrapping = take_hints(tab, calf, 15)
   [chin] = Tally.of(wrapping).bare else panic("only the chin is bare")
   zoom_in(tab)
   scroll_to_top(tab)
@@ -345,7 +336,7 @@ test "one press shows the whole chin from the top of a short page, and a second 
 test "in a tall window, Find bare wood shows the hoof's sole without scrolling" {
   set_time_limit(3m)
   tab = open_shop_at(1280, 800)
-  wrapping = take_hints(tab, :present(:calf), 14)
+  wrapping = take_hints(tab, calf, 14)
   sole = Tally.of(wrapping).bare[0]
   zoom_in(tab)
   unscrolled = tab.bounding_box(css("#stage"))
@@ -403,7 +394,7 @@ test "however the page was scrolled, one press shows the face at the same zoom, 
 test "the chin is wholly on the screen of a wide phone that shows its browser's bars" {
   set_time_limit(3m)
   tab = open_shop_at(915, 340)
-  wrapping = take_hints(tab, :present(:calf), 15)
+  wrapping = take_hints(tab, calf, 15)
   chin = Tally.of(wrapping).bare[0]
   press_at_top(tab, "b")
   expect is_on_screen(tab, css(".advice"), 915, 340)
@@ -436,7 +427,7 @@ test "however short the window, an answer leaves room on the screen for any face
 test "Find bare wood goes round the bare faces, and then starts again" {
   set_time_limit(3m)
   tab = open_shop()
-  wrapping = take_hints(tab, :present(:calf), 14)
+  wrapping = take_hints(tab, calf, 14)
   expect counts(tab)[0] == "2 of 38"
   (sole, chin) = (helpers.face(0, 0, :down), helpers.face(3, 4, :down))
   faces = [sole, chin, sole][..each(1, 2, 3)]
