@@ -1,7 +1,8 @@
 // What a player does and sees, for the page tests.
+import json { Json }
 import test_tabs { BrowserTab, TestColor, css, open_tab, wait }
 import ./rules/jobs { Job }
-import ./rules/moves
+import ./rules/moves { Move }
 import ./rules/orders { Order }
 import ./rules/presents { Present }
 import ./rules/wrapping { Wrapping }
@@ -175,7 +176,28 @@ pub fn is_golden(color: TestColor) -> Bool {
   color.a == 255 and color.r > color.g and color.g > color.b + 25
 }
 
+// Whether a face or a square is lit. That's lighter than bare wood, and has less blue than any
+// paper.
+pub fn is_yellow(color: TestColor) -> Bool { color.g > 200 and color.g > color.b + 50 }
+
+// A save, as a test writes one. These stand apart from the page's own types, and a field that
+// isn't given is left out of the text.
+pub data Save is Json { current: Text? = none, work: Map<Text, SavedGame>? = none }
+pub data SavedGame is Json { played: List<Move>? = none, best_stars: Int? = none }
+
+pub fn Save.of_game(present: Present, played: [Move]) -> Save {
+  Save { current: present.name, work: Map.of_pairs([(Text(present.name), SavedGame { played })]) }
+}
+
+pub fn Save.of_stars(stars: [(Text, Int)]) -> Save {
+  Save { work: Map.of(stars, ((name, best_stars)) => (name, SavedGame { best_stars })) }
+}
+
+pub fn store(tab: BrowserTab, save: Save) { store_text(tab, json.encode(save)) }
+pub fn store_text(tab: BrowserTab, text: Str) { tab.store(:local, "progress", text) }
 pub fn saved(tab: BrowserTab) -> Text? { tab.stored(:local, "progress") }
+
+pub fn shelf_stars(tab: BrowserTab) -> List<Text> { tab.texts(css(".shelf .stars")) }
 pub fn heading(tab: BrowserTab) -> Text { tab.texts(css(".bench h2"))[0] }
 pub fn star_sum(tab: BrowserTab) -> Text { tab.texts(css(".shelf .sum"))[0] }
 pub fn order_stars(tab: BrowserTab) -> Text { tab.texts(css(".best .stars"))[0] }

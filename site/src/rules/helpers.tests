@@ -3,6 +3,7 @@ import ./moves { Move }
 import ./refusal { Refusal }
 import ./sheet { Joint, Sheet, Side, Square, Step }
 import ./space { Direction, Point }
+import ./tools { Target, Tool }
 import ./toy { Face, Toy }
 import ./wrapping { Wrapping }
 
@@ -39,4 +40,8 @@ pub fn play(start: Wrapping, played: [Move]) -> Wrapping {
   var wrapping = start
   for move in played { wrapping = moves.after(wrapping, move) }
   wrapping
+}
+
+pub fn use(tool: Tool, wrapping: Wrapping, target: Target) -> Wrapping {
+  moves.after(wrapping, tool.move_for(wrapping, target) else panic("the tool should apply"))
 }

@@ -1,8 +1,4 @@
-import ./helpers { below, face, fold, lay_out, play, square }
-
-fn use(tool: Tool, wrapping: Wrapping, target: Target) -> Wrapping {
-  moves.after(wrapping, tool.move_for(wrapping, target) else panic("the tool should apply"))
-}
+import ./helpers { below, face, fold, lay_out, play, square, use }
 
 test "the sheet keeps its turn as it's moved to another square or face" {
   upright = lay_out("#\n#", "##", square(0, 0), face(0, 1, :south))

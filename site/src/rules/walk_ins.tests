@@ -1,9 +1,9 @@
 import json
+import ./helpers { use }
 import ./model { Model }
 import ./moves
 import ./tally
 import ./tools { Target, Tool }
-import ./wrapping { Wrapping }
 
 // The same for any sheet that's a turn or a mirror image of this one.
 fn outline(sheet: Sheet) -> List<(Int, Int)> {
@@ -57,10 +57,6 @@ test "every order is as its grade says" {
     expect Model.of(parcel).slits() == puzzle.par()
     expect parcel.sheet.cuts.all(joint => Model.of(parcel).is_parted(joint))
   }
-}
-
-fn use(tool: Tool, wrapping: Wrapping, target: Target) -> Wrapping {
-  moves.after(wrapping, tool.move_for(wrapping, target) else panic("the tool should apply"))
 }
 
 test "every order can be wrapped for three stars with the player's own tools" {

@@ -1,7 +1,7 @@
 import test_tabs { BrowserTab, css }
 import ../player {
-  counts, enter_number, heading, is_chosen, is_untouched, open_order, open_shop, order_stars,
-  star_sum, take_hint, visit, wrap_by_hints,
+  counts, enter_number, heading, is_chosen, is_untouched, open_order, open_shop, order_stars, saved,
+  shelf_stars, star_sum, store_text, take_hint, visit, wrap_by_hints,
 }
 
 with test_tabs
@@ -9,19 +9,17 @@ with test_tabs
 // The page saved this before it had walk-ins.
 const old_save: Str = embed "before_walk_ins.json"
 
-fn shelf_stars(tab: BrowserTab) -> List<Text> { tab.texts(css(".shelf .stars")) }
-
 fn reports_loss(tab: BrowserTab) -> Bool { tab.screen().contains("Some saved work was lost") }
 
 fn damage(tab: BrowserTab, from: Str, to: Str) {
-  text = tab.stored(:local, "progress") else panic("there's a save")
+  text = saved(tab) else panic("there's a save")
   (before, some(after)) = text.cut_text(from) else panic("the save has that")
-  tab.store(:local, "progress", "{before}{to}{after}")
+  store_text(tab, "{before}{to}{after}")
 }
 
 test "a save from before the walk-ins opens as it was left" {
   tab = open_shop()
-  tab.store(:local, "progress", old_save)
+  store_text(tab, old_save)
   tab.reload()
   expect heading(tab) == "The Sleeper" and counts(tab) == ["23 of 30", "0", "26", "0 of 4"]
   expect shelf_stars(tab) == ["★★★", "☆☆☆", "☆☆☆", "☆☆☆", "☆☆☆"] and star_sum(tab) == "★ 0"
@@ -93,7 +91,7 @@ test "tabs on one order share a game, until it's pushed out" {
 test "an unreadable move costs the Calf its moves, and nothing else, and the page says so" {
   set_time_limit(3m)
   tab = open_shop()
-  tab.store(:local, "progress", old_save)
+  store_text(tab, old_save)
   visit(tab, "Walk-ins")
   wrap_by_hints(tab)
   visit(tab, "The Calf")
@@ -110,7 +108,7 @@ test "an unreadable move costs the Calf its moves, and nothing else, and the pag
 
 test "each loss is reported until it's dismissed" {
   tab = open_shop()
-  tab.store(:local, "progress", old_save)
+  store_text(tab, old_save)
   tab.reload()
   damage(tab, `"best_stars":3`, `"best_stars":99`)
   expect reports_loss(tab) and shelf_stars(tab)[0] == "☆☆☆"
@@ -125,7 +123,7 @@ test "each loss is reported until it's dismissed" {
 
 test "a saved move that's refused costs the moves from there on" {
   tab = open_shop()
-  tab.store(:local, "progress", old_save)
+  store_text(tab, old_save)
   damage(tab, `{"fold":{"from":{"column":6`, `{"fold":{"from":{"column":9223372036854775807`)
   tab.reload()
   visit(tab, "The Calf")
@@ -137,9 +135,8 @@ test "a saved move that's refused costs the moves from there on" {
 
 test "a save names the Sleeper, the Busybody and the Showpiece sleepy, curious and grand" {
   tab = open_shop()
-  tab.store(
-    :local,
-    "progress",
+  store_text(
+    tab,
     `{"current":"curious","work":{"sleepy":{"played":[],"best_stars":1},"curious":{"played":[],"best_stars":2},"grand":{"played":[],"best_stars":3}}}`,
   )
   tab.reload()
@@ -149,9 +146,8 @@ test "a save names the Sleeper, the Busybody and the Showpiece sleepy, curious a
 
 test "a loss is reported on each reload, until choosing a giraffe mends the save" {
   tab = open_shop()
-  tab.store(
-    :local,
-    "progress",
+  store_text(
+    tab,
     `{"work":{"calf":{"played":[],"best_stars":7},"tall":{"played":[],"best_stars":2}}}`,
   )
   for _ in 0..2 {

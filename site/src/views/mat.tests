@@ -1,13 +1,13 @@
 import test_tabs { TestColor }
 import ../player {
-  counts, is_dark, is_orange, mat_color, on_stage, open_shop, pick_ring, point_on_mat, stage_color,
+  counts, is_dark, is_orange, is_yellow, mat_color, on_stage, open_shop, pick_ring, point_on_mat,
+  stage_color,
 }
 import ../rules/presents { Present }
 
 with test_tabs
 
 fn is_blue(color: TestColor) -> Bool { color.b > 180 and color.r < 80 }
-fn is_lit(color: TestColor) -> Bool { color.r > 230 and color.g > 180 and color.b < 150 }
 
 test "the pencil marks are where the answer needs them" {
   tab = open_shop()
@@ -20,10 +20,15 @@ test "pointing at a flap lights all of it, and warns of a tear" {
   tab = open_shop()
   pick_ring(tab)
   tab.click("Fold")
+  unlit = mat_color(tab, 8.2, 6.2)
+  expect not is_yellow(unlit) and unlit.b >= 150
   point_on_mat(tab, 3.5, 6.5)
-  expect is_lit(mat_color(tab, 0.2, 4.2)) and not is_lit(mat_color(tab, 8.2, 6.2))
+
+  // Both spots are on a red stripe, which gives the light a warm tint.
+  lit = mat_color(tab, 0.2, 4.2)
+  expect is_yellow(lit) and lit.r > 230 and lit.b < 150 and mat_color(tab, 8.2, 6.2) == unlit
   point_on_mat(tab, 7.5, 6.5)
-  expect is_lit(mat_color(tab, 8.2, 6.2)) and is_orange(mat_color(tab, 6.96, 3.375))
+  expect mat_color(tab, 8.2, 6.2) == lit and is_orange(mat_color(tab, 6.96, 3.375))
   tab.hover("Hint")
-  expect not is_lit(mat_color(tab, 8.2, 6.2)) and counts(tab)[0] == "29 of 38"
+  expect mat_color(tab, 8.2, 6.2) == unlit and counts(tab)[0] == "29 of 38"
 }

@@ -1,8 +1,8 @@
 import test_tabs { BrowserTab, css, open_tab, role }
 import ../player {
-  counts, easy_1, enter_number, heading, is_chosen, is_untouched, mat_color, on_stage, open_order,
-  open_shop, order_stars, pick_ring, says, settle, stage_color, star_sum, take_hint, visit,
-  wrap_by_hints,
+  Save, counts, easy_1, enter_number, heading, is_chosen, is_untouched, mat_color, on_stage,
+  open_order, open_shop, order_stars, pick_ring, says, settle, stage_color, star_sum, store,
+  take_hint, visit, wrap_by_hints,
 }
 import ../rules/jobs { Job }
 import ../rules/sheet { Joint }
@@ -89,8 +89,7 @@ test "an order is the same in any browser, whatever was played before" {
 
 test "the next customer has no star, and each grade opens where it was left" {
   tab = open_shop()
-  stars = `"easy-1": {"best_stars": 3}, "easy-2": {"best_stars": 1}, "easy-200": {"best_stars": 2}`
-  tab.store(:local, "progress", `{"work": {"calf": {"best_stars": 3}, ` + stars + "}}")
+  store(tab, Save.of_stars([("calf", 3), ("easy-1", 3), ("easy-2", 1), ("easy-200", 2)]))
   open_order(tab, "Easy", 199)
   expect star_sum(tab) == "★ 6"
   for (button, title) in [("Next customer", "Easy 3"), ("Medium", "Medium 1"), ("Easy", "Easy 3")] {
@@ -150,8 +149,7 @@ test "the Showpiece's next present is the walk-in that was last opened" {
 test "walk-ins fit a phone and a narrow window, with every star earned" {
   tab = open_shop()
   orders = Grade.all.flat_map(grade => grade.orders())
-  stars = orders.map(order => `"` + "{order.grade.name}-{order.number}" + `": {"best_stars": 3}`)
-  tab.store(:local, "progress", `{"work": {` + stars.join(", ") + "}}")
+  store(tab, Save.of_stars(orders.map(order => ("{order.grade.name}-{order.number}", 3))))
   open_order(tab, "Hard", 200)
   tab.click("Next customer")
   enter_number(tab, "201")

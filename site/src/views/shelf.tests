@@ -1,7 +1,8 @@
 import random
 import test_tabs { BrowserTab, css }
 import ../player {
-  counts, cut_penciled_slits, open_shop, pick_ring, pick_square, take_hint, visit, wrap_by_hints,
+  counts, cut_penciled_slits, open_shop, pick_ring, pick_square, shelf_stars, store_text, take_hint,
+  visit, wrap_by_hints,
 }
 import ../rules/moves
 import ../rules/presents { Present }
@@ -35,14 +36,14 @@ test "stars outlast starting over, and play in another tab" {
   tab.click("Start over")
   cut_penciled_slits(other)
   tab.reload()
-  expect tab.texts(css(".stars")) == ["☆☆☆", "★★★", "☆☆☆", "☆☆☆", "☆☆☆"]
+  expect shelf_stars(tab) == ["☆☆☆", "★★★", "☆☆☆", "☆☆☆", "☆☆☆"]
 }
 
 test "no star is saved until the last face is covered, and another tab can't take one away" {
   set_time_limit(3m)
   (other, tab) = (open_shop(), open_shop())
   while counts(tab)[0] != "0 of 38" {
-    expect tab.texts(css(".stars"))[0] == "☆☆☆"
+    expect shelf_stars(tab)[0] == "☆☆☆"
     take_hint(tab)
   }
 
@@ -53,13 +54,13 @@ test "no star is saved until the last face is covered, and another tab can't tak
     "☆☆☆",
     "☆☆☆",
   ]
-  expect tab.texts(css(".stars")) == stars
+  expect shelf_stars(tab) == stars
 
   // The other tab has followed, so it has to start over to replace the parcel.
   other.click("Start over")
   cut_penciled_slits(other)
   tab.reload()
-  expect counts(tab) == ["38 of 38", "0", "40", "2 of 4"] and tab.texts(css(".stars")) == stars
+  expect counts(tab) == ["38 of 38", "0", "40", "2 of 4"] and shelf_stars(tab) == stars
 }
 
 test "a click in a tab that was left open doesn't erase the work done in another" {
@@ -131,7 +132,7 @@ fn look_at_another(tab: BrowserTab) {
 
 test "a save that can't be read gives a fresh shop" {
   tab = open_shop()
-  tab.store(:local, "progress", "scribble")
+  store_text(tab, "scribble")
   tab.reload()
   expect counts(tab) == ["38 of 38", "0", "40", "0 of 4"] and tab.is_visible(css(".lost-work"))
 }

@@ -1,12 +1,11 @@
-import json
 import random
 import test_tabs { BoundingBox, BrowserTab, TestColor, css, wait }
 import ../paint/trimmings { Trimming }
 import ../paint/wood { Anatomy }
 import ../player {
-  calf, counts, is_on_screen, on_stage, open_shop, open_shop_at, pick_ring, pick_square,
-  placed_calf, press_stage, says, scroll_down_to_hint, scroll_to_top, settle, stage_camera,
-  stage_color, take_hints, visit,
+  Save, calf, counts, is_on_screen, is_yellow, on_stage, open_shop, open_shop_at, pick_ring,
+  pick_square, placed_calf, press_stage, says, scroll_down_to_hint, scroll_to_top, settle,
+  stage_camera, stage_color, store, take_hints, visit,
 }
 import ../rules/folding { Touch }
 import ../rules/helpers
@@ -23,9 +22,6 @@ import ../scene/vector { Spot, Vector }
 import ../scene/viewpoint
 
 with test_tabs
-
-// This is lighter than bare wood, and has less blue in it than any paper.
-fn is_yellow(color: TestColor) -> Bool { color.g > 200 and color.g > color.b + 50 }
 
 test "a hint's yellow face shows when there's paper on it" {
   (tab, puzzle) = (open_shop(), Present.calf.puzzle())
@@ -56,12 +52,7 @@ test "the face that a hint names is seen to be yellow, wherever the paper and th
       :hold(square)
     }
 
-    work = `{"played": [` + json.encode(move) + "]}"
-    tab.store(
-      :local,
-      "progress",
-      `{"current": "NAME", "work": {"NAME": `.replace("NAME", present.name) + work + "}}",
-    )
+    store(tab, Save.of_game(present, [move]))
     tab.reload()
     settle()
 
@@ -86,7 +77,8 @@ fn zoom_in(tab: BrowserTab, notches: Int = 12) {
   tab.hover(css(".advice"))
 }
 
-// This holds through loose paper, and the white outline of a hint doesn't pass it.
+// A lit face that's behind loose paper is too pale for `is_yellow`, so it's compared with itself
+// unlit. The white outline of a hint doesn't pass this.
 fn is_yellower(color: TestColor, other: TestColor) -> Bool {
   color.g - color.b > other.g - other.b + 10
 }
@@ -185,7 +177,7 @@ test "any face that's named ends up in sight, at any zoom and in any window" {
   var dice = random.new(u64(width + height))
   for _ in 0..2 {
     present = Present.all[dice.below(Present.all.size)]
-    tab.store(:local, "progress", `{"current": "NAME"}`.replace("NAME", present.name))
+    store(tab, Save { current: present.name })
     tab.reload()
     start = present.puzzle().start()
     faces = start.toy.outside[..1 + dice.below(start.toy.outside.size)]
@@ -347,7 +339,7 @@ test "in a tall window, Find bare wood shows the hoof's sole without scrolling" 
 }
 
 // The moves that this many hints would make, as a save, with the wrapping that results.
-fn save_after_hints(present: Present, count: Int) -> (Text, Wrapping) {
+fn save_after_hints(present: Present, count: Int) -> (Save, Wrapping) {
   puzzle = present.puzzle()
   var wrapping = puzzle.start(), played = List<Move>()
   for _ in 0..count {
@@ -358,8 +350,7 @@ fn save_after_hints(present: Present, count: Int) -> (Text, Wrapping) {
     played.push(move)
   }
 
-  start = `{"current": "NAME", "work": {"NAME": {"played": `.replace("NAME", present.name)
-  (start + json.encode(played) + "}}}", wrapping)
+  (Save.of_game(present, played), wrapping)
 }
 
 test "however the page was scrolled, one press shows the face at the same zoom, near the greatest" {
@@ -373,7 +364,7 @@ test "however the page was scrolled, one press shows the face at the same zoom, 
     (save, wrapping) = save_after_hints(present, if key == "h" { 0 } else { dice.below(30) })
     face = if key == "h" { present.puzzle().touch.face } else { Tally.of(wrapping).bare[0] }
     angle = viewpoint.showing(wrapping.toy, face, Orbit {})
-    tab.store(:local, "progress", save)
+    store(tab, save)
     tab.reload()
     var pictures = List<List<TestColor>>()
     for down in [0.0, 50.0 + 400.0 * dice.float(), 5000.0] {
