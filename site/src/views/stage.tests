@@ -1,7 +1,5 @@
 import random
 import test_tabs { BoundingBox, BrowserTab, TestColor, css, wait }
-import ../paint/trimmings { Trimming }
-import ../paint/wood { Anatomy }
 import ../player {
   Save, calf, counts, is_on_screen, is_yellow, on_stage, open_shop, open_shop_at, pick_ring,
   pick_square, placed_calf, press_stage, says, scroll_down_to_hint, scroll_to_top, settle,
@@ -10,16 +8,17 @@ import ../player {
 import ../rules/folding { Touch }
 import ../rules/helpers
 import ../rules/moves { Move }
-import ../rules/pose { Pose }
 import ../rules/presents { Present }
 import ../rules/sheet { Square }
 import ../rules/tally { Tally }
-import ../rules/toy { Face }
 import ../rules/wrapping { Wrapping }
 import ../scene/camera { Camera, Focus, Orbit }
-import ../scene/frame { Frame }
 import ../scene/vector { Spot, Vector }
 import ../scene/viewpoint
+import ./sight {
+  Sighting, angle_after, clear_zooms, corners_or_middle, corners_without_ears, outline_of,
+  put_out_light_with_fold, snapshot, wood_in,
+}
 
 with test_tabs
 
@@ -77,67 +76,6 @@ fn zoom_in(tab: BrowserTab, notches: Int = 12) {
   tab.hover(css(".advice"))
 }
 
-// A lit face that's behind loose paper is too pale for `is_yellow`, so it's compared with itself
-// unlit. The white outline of a hint doesn't pass this.
-fn is_yellower(color: TestColor, other: TestColor) -> Bool {
-  color.g - color.b > other.g - other.b + 10
-}
-
-// The pixels that are this far from a face's middle, toward each of its corners.
-fn spots_on(face: Face, eye: Camera, reach: F64) -> List<Spot> {
-  Frame { center, across, down } = Frame.of(Pose.on(face))
-  [(reach, reach), (reach, -reach), (-reach, reach), (-reach, -reach)].map(
-    ((x, y)) => eye.spot_of(center.plus(across, times: x).plus(down, times: y))
-  )
-}
-
-// The pixels by a face's corners. Its middle stands in for any that's behind other wood.
-fn spots_in_view(wrapping: Wrapping, face: Face, eye: Camera) -> List<Spot> {
-  tiles = tiles_of(eye, wrapping.toy.outside, Map())
-  middle = eye.spot_of(Frame.of(Pose.on(face)).center)
-  spots_on(face, eye, 0.38)
-    .map(spot => if hits_at(tiles, spot).first()?.subject == :wood(face) { spot } else { middle })
-}
-
-// Whether the face is lit at all four corners, at some zoom that has it wholly on the screen with
-// nothing over it, and is at least `share` of the greatest such zoom. This puts the light out, to
-// see which pixels change.
-fn is_lit_in_sight(
-  tab: BrowserTab,
-  wrapping: Wrapping,
-  face: Face,
-  angle: Orbit,
-  share: F64 = 0.0,
-) -> Bool {
-  stage = tab.bounding_box(css("#stage"))
-  awning = BoundingBox { ..tab.bounding_box(css(".counter")), height: 26.0 }
-  covers = tab.bounding_boxes(css(".counts, .corner, .gift-tag, .advice")) + [awning]
-  (ball, edge) = (Focus.on(wrapping), Spot { x: stage.width, y: stage.height })
-  eyes = List.filled_by(101, i => Camera(Orbit { ..angle, zoom: 0.5 + F64(i) / 50.0 }, ball, edge))
-  clear = eyes.filter(eye => spots_on(face, eye, 0.5).all(spot => {
-    dot = BoundingBox { x: stage.x + spot.x, y: stage.y + spot.y, width: 1.0, height: 1.0 }
-    0.0 <= spot.x <= edge.x
-      and max(0.0, -stage.y) <= spot.y <= edge.y
-      and not covers.any(it => it.overlaps(dot))
-  }))
-
-  largest = clear.last() else return false
-  large = clear.filter(eye => eye.scale >= share * largest.scale)
-  lit = large.map(
-    eye => spots_in_view(wrapping, face, eye).map(spot => (spot, stage_color(tab, spot)))
-  )
-  tab.press("3")
-  settle()
-  expect tab.bounding_box(css("#stage")).height == stage.height
-
-  // The ears stand on two corners of the crown.
-  needed = if face == Trimming.horns.face(Anatomy.of(wrapping.toy)) { 2 } else { 4 }
-  lit.any(
-    corners => corners.count(((spot, color)) => is_yellower(color, stage_color(tab, spot)))
-      >= needed
-  )
-}
-
 test "Find bare wood shows the whole of each face, though the player has zoomed right in" {
   set_time_limit(3m)
   tab = open_shop()
@@ -146,15 +84,15 @@ test "Find bare wood shows the whole of each face, though the player has zoomed 
   bare = Tally.of(wrapping).bare
   expect bare.size == 2
   last = each(0, 1)
-  var angle = Orbit {}
-  for face in bare[..=last] {
+  for _ in 0..=last {
     zoom_in(tab)
     tab.click("Find bare wood")
     settle()
-    angle = viewpoint.showing(wrapping.toy, face, angle)
   }
 
-  expect is_lit_in_sight(tab, wrapping, bare[last], angle)
+  seen = Sighting.of_corners(tab, wrapping, bare[last], angle_after(wrapping.toy, bare[..=last]))
+  put_out_light_with_fold(tab)
+  expect seen.corners_dimmed(tab) == 4
 }
 
 test "so does Hint" {
@@ -164,7 +102,9 @@ test "so does Hint" {
   zoom_in(tab)
   tab.click("Hint")
   settle()
-  expect is_lit_in_sight(tab, puzzle.start(), puzzle.touch.face, Orbit {})
+  seen = Sighting.of_corners(tab, puzzle.start(), puzzle.touch.face, Orbit {})
+  put_out_light_with_fold(tab)
+  expect seen.corners_dimmed(tab) == 4
 }
 
 test "any face that's named ends up in sight, at any zoom and in any window" {
@@ -181,15 +121,16 @@ test "any face that's named ends up in sight, at any zoom and in any window" {
     tab.reload()
     start = present.puzzle().start()
     faces = start.toy.outside[..1 + dice.below(start.toy.outside.size)]
-    var angle = Orbit {}
-    for at, face in faces {
+    for at in 0..faces.size {
       if at == faces.size - 1 { zoom_in(tab, notches: dice.between(2, 12)) }
       tab.press("b")
       wait(400ms)
-      angle = viewpoint.showing(start.toy, face, angle)
     }
 
-    expect is_lit_in_sight(tab, start, faces[faces.size - 1], angle)
+    face = faces[faces.size - 1]
+    seen = Sighting.of_corners(tab, start, face, angle_after(start.toy, faces))
+    put_out_light_with_fold(tab)
+    expect seen.corners_dimmed(tab) >= corners_without_ears(start.toy, face)
   }
 }
 
@@ -198,28 +139,17 @@ test "a face isn't left in the part of the picture that's scrolled off a short s
   tab = open_shop()
   tab.resize(932, 400)
   wrapping = take_hints(tab, calf, 14)
-  chin = Tally.of(wrapping).bare[1]
+  [sole, chin] = Tally.of(wrapping).bare else panic("two faces are bare")
   tab.press("b")
   settle()
   zoom_in(tab)
   tab.press("b")
   settle()
-  angle = viewpoint.showing(wrapping.toy, Tally.of(wrapping).bare[0], Orbit {})
-  expect tab.bounding_box(css("#stage")).y < -50.0 and is_lit_in_sight(tab, wrapping, chin, angle)
+  expect tab.bounding_box(css("#stage")).y < -50.0
+  seen = Sighting.of_corners(tab, wrapping, chin, angle_after(wrapping.toy, [sole]))
+  put_out_light_with_fold(tab)
+  expect seen.corners_dimmed(tab) == 4
 }
-
-// A grid of the stage's pixels, which changes with the least zoom. This puts out any light first.
-fn snapshot(tab: BrowserTab) -> List<TestColor> {
-  tab.press("3")
-  settle()
-  box = tab.bounding_box(css("#stage"))
-  List.filled_by(81, i => stage_color(tab, Spot {
-    x: box.width * F64(1 + i % 9) / 10.0,
-    y: box.height * F64(1 + i / 9) / 10.0,
-  }))
-}
-
-fn wood_in(pixels: [TestColor]) -> Int { pixels.count(color => color.a == 255) }
 
 fn press_at_bottom(tab: BrowserTab, button: Str) {
   scroll_down_to_hint(tab)
@@ -243,7 +173,9 @@ test "on a phone or a tablet, Hint keeps the giraffe's size" {
     expect is_on_screen(tab, target, width, height)
   }
 
-  expect is_lit_in_sight(tab, puzzle.start(), puzzle.touch.face, Orbit {})
+  seen = Sighting.of_corners(tab, puzzle.start(), puzzle.touch.face, Orbit {})
+  put_out_light_with_fold(tab)
+  expect seen.corners_dimmed(tab) == 4
   expect snapshot(tab) == plain
 }
 
@@ -265,7 +197,13 @@ test "Find bare wood keeps the giraffe's size from the bottom of a phone's page"
   (tab, start) = (open_shop_at(390, 664), Present.calf.puzzle().start())
   plain = snapshot(tab)
   press_at_bottom(tab, "Find bare wood")
-  expect is_lit_in_sight(tab, start, start.toy.outside[0], Orbit {})
+
+  // Other wood hides a corner of this face.
+  face = start.toy.outside[0]
+  zooms = clear_zooms(tab, start, face, Orbit {})
+  seen = Sighting.of(tab, zooms.map(eye => corners_or_middle(start.toy, face, eye)))
+  put_out_light_with_fold(tab)
+  expect seen.corners_dimmed(tab) == 4
   expect snapshot(tab) == plain
 }
 
@@ -277,6 +215,7 @@ test "Hint keeps a zoom that has its face in the clear, from either end of the p
   zoomed = snapshot(tab)
   if each(true, false) { press_at_bottom(tab, "Hint") } else { press_at_top(tab, "h") }
   expect says(tab, "on the yellow face") and wood_in(zoomed) > wood_in(plain)
+  put_out_light_with_fold(tab)
   expect snapshot(tab) == zoomed
 }
 
@@ -288,10 +227,13 @@ test "Hint zooms out of the Sleeper just a little, from either end of the page" 
   zoom_in(tab)
   zoomed = snapshot(tab)
   press_at_top(tab, "h")
+  put_out_light_with_fold(tab)
   from_top = snapshot(tab)
   zoom_in(tab)
   press_at_bottom(tab, "Hint")
-  expect is_lit_in_sight(tab, puzzle.start(), puzzle.touch.face, Orbit {})
+  seen = Sighting.of_corners(tab, puzzle.start(), puzzle.touch.face, Orbit {})
+  put_out_light_with_fold(tab)
+  expect seen.corners_dimmed(tab) == 4
   expect snapshot(tab) == from_top
   expect wood_in(plain) < wood_in(from_top) < wood_in(zoomed)
 }
@@ -304,6 +246,7 @@ test "the hint to turn the sheet keeps the giraffe's size too" {
   plain = snapshot(tab)
   press_at_bottom(tab, "Hint")
   expect counts(tab)[0] == "27 of 30" and says(tab, "press “Turn sheet” once")
+  put_out_light_with_fold(tab)
   expect snapshot(tab) == plain
 }
 
@@ -318,11 +261,15 @@ test "one press shows the whole chin from the top of a short page, and a second 
   settle()
   expect is_on_screen(tab, css(".advice"), 932, 400)
   scrolled = tab.bounding_box(css("#stage"))
-  expect is_lit_in_sight(tab, wrapping, chin, viewpoint.showing(wrapping.toy, chin, Orbit {}))
+  seen = Sighting.of_corners(tab, wrapping, chin, angle_after(wrapping.toy, [chin]))
+  put_out_light_with_fold(tab)
+  expect seen.corners_dimmed(tab) == 4
   first = snapshot(tab)
   tab.press("b")
   settle()
-  expect tab.bounding_box(css("#stage")) == scrolled and snapshot(tab) == first
+  expect tab.bounding_box(css("#stage")) == scrolled
+  put_out_light_with_fold(tab)
+  expect snapshot(tab) == first
 }
 
 test "in a tall window, Find bare wood shows the hoof's sole without scrolling" {
@@ -335,7 +282,9 @@ test "in a tall window, Find bare wood shows the hoof's sole without scrolling" 
   tab.click("Find bare wood")
   settle()
   expect sole.normal == :down and tab.bounding_box(css("#stage")) == unscrolled
-  expect is_lit_in_sight(tab, wrapping, sole, viewpoint.showing(wrapping.toy, sole, Orbit {}))
+  seen = Sighting.of_corners(tab, wrapping, sole, angle_after(wrapping.toy, [sole]))
+  put_out_light_with_fold(tab)
+  expect seen.corners_dimmed(tab) == 4
 }
 
 // The moves that this many hints would make, as a save, with the wrapping that results.
@@ -353,6 +302,11 @@ fn save_after_hints(present: Present, count: Int) -> (Save, Wrapping) {
   (Save.of_game(present, played), wrapping)
 }
 
+fn near_greatest(zooms: [Camera]) -> List<Camera> {
+  greatest = zooms.last() else return []
+  zooms.filter(eye => eye.scale >= 0.75 * greatest.scale)
+}
+
 test "however the page was scrolled, one press shows the face at the same zoom, near the greatest" {
   set_time_limit(5m)
   (width, height) = each((320, 480), (390, 664), (568, 320), (768, 950), (932, 400), (1280, 500))
@@ -363,7 +317,7 @@ test "however the page was scrolled, one press shows the face at the same zoom, 
     present = Present.all[dice.below(Present.all.size)]
     (save, wrapping) = save_after_hints(present, if key == "h" { 0 } else { dice.below(30) })
     face = if key == "h" { present.puzzle().touch.face } else { Tally.of(wrapping).bare[0] }
-    angle = viewpoint.showing(wrapping.toy, face, Orbit {})
+    angle = angle_after(wrapping.toy, [face])
     store(tab, save)
     tab.reload()
     var pictures = List<List<TestColor>>()
@@ -374,7 +328,12 @@ test "however the page was scrolled, one press shows the face at the same zoom, 
       tab.press(key)
       settle()
       expect is_on_screen(tab, css(".advice"), width, height)
-      expect is_lit_in_sight(tab, wrapping, face, angle, share: 0.75)
+
+      // The draws reach faces that are partly behind a leg.
+      zooms = near_greatest(clear_zooms(tab, wrapping, face, angle))
+      seen = Sighting.of(tab, zooms.map(eye => corners_or_middle(wrapping.toy, face, eye)))
+      put_out_light_with_fold(tab)
+      expect seen.corners_dimmed(tab) >= corners_without_ears(wrapping.toy, face)
       pictures.push(snapshot(tab))
     }
 
@@ -389,7 +348,9 @@ test "the chin is wholly on the screen of a wide phone that shows its browser's 
   chin = Tally.of(wrapping).bare[0]
   press_at_top(tab, "b")
   expect is_on_screen(tab, css(".advice"), 915, 340)
-  expect is_lit_in_sight(tab, wrapping, chin, viewpoint.showing(wrapping.toy, chin, Orbit {}))
+  seen = Sighting.of_corners(tab, wrapping, chin, angle_after(wrapping.toy, [chin]))
+  put_out_light_with_fold(tab)
+  expect seen.corners_dimmed(tab) == 4
 }
 
 test "however short the window, an answer leaves room on the screen for any face" {
@@ -408,7 +369,7 @@ test "however short the window, an answer leaves room on the screen for any face
         for face in parcel.toy.outside {
           angle = viewpoint.showing(parcel.toy, face, Orbit { zoom: camera.least_zoom })
           eye = Camera(angle, ball, Spot { x: stage.width, y: stage.height })
-          expect spots_on(face, eye, 0.5).all(spot => 0.0 <= stage.y + spot.y <= F64(height))
+          expect outline_of(face, eye).all(spot => 0.0 <= stage.y + spot.y <= F64(height))
         }
       }
     }
@@ -422,12 +383,12 @@ test "Find bare wood goes round the bare faces, and then starts again" {
   expect counts(tab)[0] == "2 of 38"
   (sole, chin) = (helpers.face(0, 0, :down), helpers.face(3, 4, :down))
   faces = [sole, chin, sole][..each(1, 2, 3)]
-  var angle = Orbit {}
-  for face in faces {
+  for _ in faces {
     tab.click("Find bare wood")
     settle()
-    angle = viewpoint.showing(wrapping.toy, face, angle)
   }
 
-  expect is_lit_in_sight(tab, wrapping, faces[faces.size - 1], angle)
+  seen = Sighting.of_corners(tab, wrapping, faces[faces.size - 1], angle_after(wrapping.toy, faces))
+  put_out_light_with_fold(tab)
+  expect seen.corners_dimmed(tab) == 4
 }
