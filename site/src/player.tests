@@ -42,13 +42,25 @@ pub fn is_on_screen(tab: BrowserTab, target: Str, width: Int, height: Int) -> Bo
   0.0 <= box.x <= F64(width) - box.width and 0.0 <= box.y <= F64(height) - box.height
 }
 
-pub fn scroll_down_to_hint(tab: BrowserTab) {
+fn scroll_down_to_hint(tab: BrowserTab) {
   tab.scroll_by(css(".actions"), 0.0, 5000.0)
   settle()
 }
 
 pub fn scroll_to_top(tab: BrowserTab) {
   tab.scroll_by(css("h1"), 0.0, -5000.0)
+  settle()
+}
+
+pub fn press_at_bottom(tab: BrowserTab, button: Str) {
+  scroll_down_to_hint(tab)
+  tab.click(button)
+  settle()
+}
+
+pub fn press_at_top(tab: BrowserTab, key: Str) {
+  scroll_to_top(tab)
+  tab.press(key)
   settle()
 }
 
@@ -121,6 +133,12 @@ pub fn press_stage(tab: BrowserTab, spot: Spot, drag: F64 = 0.0) {
   tab.point_at(css("#stage"), spot.x + drag, spot.y)
   tab.pointer_up()
   settle()
+}
+
+// Twelve notches go as far as it will.
+pub fn zoom_in(tab: BrowserTab, notches: Int = 12) {
+  for _ in 0..notches { tab.scroll_by(css("#stage"), 0.0, -100.0) }
+  tab.hover(css(".advice"))
 }
 
 // Presses the ring on the wood, while the sheet is untouched. Every ring faces south.

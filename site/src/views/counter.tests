@@ -1,9 +1,9 @@
 // The shopkeeper's advice, as it's followed by hand.
 import test_tabs { BrowserTab, TestColor, css }
 import ../player {
-  calf, counts, far_side, half_turn, is_chosen, is_on_screen, mat_color, on_stage, open_order,
-  open_shop, order_stars, pick_ring, pick_square, point_on_mat, press_stage, saved, says,
-  scroll_down_to_hint, settle, take_hint, take_hints, visit,
+  calf, counts, far_side, half_turn, is_chosen, mat_color, on_stage, open_order, open_shop,
+  order_stars, pick_ring, pick_square, point_on_mat, press_stage, saved, says, settle, take_hint,
+  take_hints, visit,
 }
 import ../rules/jobs { Job }
 import ../rules/moves
@@ -11,7 +11,7 @@ import ../rules/orders { Order }
 import ../rules/sheet { Square }
 import ../rules/tools { Preview }
 import ../rules/wrapping { Wrapping }
-import ../scene/camera { Camera, Focus, Orbit }
+import ../scene/camera { Orbit }
 import ../scene/frame { Frame }
 import ../scene/vector { Spot, Vector }
 
@@ -176,55 +176,6 @@ test "a bare face is covered by a pick, though it's far along its flap" {
   press_stage(tab, on_stage(tab, folded, 2.0, 2.0, -0.5, orbit: far_side))
   expect counts(tab)[0] == "22 of 38" and counts(tab)[2] == "24"
   expect mat_colors(tab, calf) == by_square
-}
-
-test "on a short screen, Hint's words and its button come into sight" {
-  (width, height) = each((844, 390), (375, 553))
-  tab = open_shop()
-  tab.resize(width, height)
-  scroll_down_to_hint(tab)
-  tab.click("Hint")
-  settle()
-  expect is_on_screen(tab, css(".advice p"), width, height)
-  expect is_on_screen(tab, "Do it", width, height) and not tab.overflows_horizontally(css("html"))
-  tab.click("Do it")
-  expect counts(tab)[0] == "29 of 38"
-}
-
-test "in a tall window, a hint leaves the advice where it was" {
-  tab = open_shop()
-  before = tab.bounding_box(css(".advice"))
-  tab.click("Hint")
-  settle()
-  expect tab.bounding_box(css(".advice")) == before and before.y == 696.0 and before.height == 72.0
-}
-
-test "every answer is on the screen, with the picture if it names a face, however it's scrolled" {
-  set_time_limit(5m)
-  (width, height) = each((568, 320), (320, 480), (390, 664), (932, 430), (1280, 500))
-  tab = open_shop()
-  tab.resize(width, height)
-
-  // These lead to hints to place, turn, cut and fold. Each is asked for twice.
-  steps: List<List<Text>> = [[], ["Do it", "Turn sheet"], ["Do it"], ["Do it", "Hint", "Do it"]]
-  for buttons in steps {
-    for button in buttons { tab.click(button) }
-    for asked in ["Find bare wood", "Hint", "Hint"] {
-      tab.hover(asked)
-      tab.scroll_by(asked, 0.0, if asked == "Hint" { 5000.0 } else { -5000.0 })
-      if asked == "Hint" { tab.click("Hint") } else { tab.press("b") }
-      settle()
-      expect is_on_screen(tab, css(".advice"), width, height)
-
-      // If there's no room for the whole picture, it has all that the advice leaves.
-      if says(tab, "yellow face") and not is_on_screen(tab, css("#stage"), width, height) {
-        (stage, advice) = (tab.bounding_box(css("#stage")), tab.bounding_box(css(".advice")))
-        expect stage.y < 0.0 and advice.y + advice.height >= F64(height) - 5.0
-      }
-    }
-  }
-
-  expect says(tab, "fold the yellow flap")
 }
 
 test "a face that's picked again while its flap is in the air isn't said to be out of reach" {

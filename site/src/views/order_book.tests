@@ -6,7 +6,7 @@ import ../player {
 }
 import ../rules/jobs { Job }
 import ../rules/sheet { Joint }
-import ../scene/vector { Spot, Vector }
+import ../scene/vector { Vector }
 
 with test_tabs
 
