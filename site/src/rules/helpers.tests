@@ -1,9 +1,10 @@
 import ./folding { Touch }
 import ./moves { Move }
+import ./picks { Target }
 import ./refusal { Refusal }
 import ./sheet { Joint, Sheet, Side, Square, Step }
 import ./space { Direction, Point }
-import ./tools { Target, Tool }
+import ./tools { Tool }
 import ./toy { Face, Toy }
 import ./wrapping { Wrapping }
 
@@ -36,6 +37,10 @@ pub fn lay_out(toy: Str, sheet: Str, pin: Square, onto: Face) -> Wrapping {
   moves.after(clear, :place(Touch { square: pin, face: onto, quarters: 0 }))
 }
 
+pub fn napkin_on_a_cube() -> Wrapping {
+  lay_out("#", "###\n###\n###", square(1, 1), face(0, 0, :south))
+}
+
 pub fn play(start: Wrapping, played: [Move]) -> Wrapping {
   var wrapping = start
   for move in played { wrapping = moves.after(wrapping, move) }
@@ -43,5 +48,8 @@ pub fn play(start: Wrapping, played: [Move]) -> Wrapping {
 }
 
 pub fn use(tool: Tool, wrapping: Wrapping, target: Target) -> Wrapping {
-  moves.after(wrapping, tool.move_for(wrapping, target) else panic("the tool should apply"))
+  moves.after(
+    wrapping,
+    picks.usual_move(tool, wrapping, target) else panic("the tool should apply"),
+  )
 }

@@ -2,11 +2,12 @@ import random
 import ./model { Model }
 import ./moves { Move }
 import ./orders { Order }
+import ./picks { Target }
 import ./pose { Pose }
 import ./sheet { Side, Step }
 import ./space { Direction }
 import ./tally { Tally }
-import ./tools { Preview, Target, Tool }
+import ./tools { Preview, Tool }
 import ./walk_ins { puzzle_for }
 import ./wrapping { Wrapping }
 
@@ -41,8 +42,8 @@ fn move_for(whim: Whim, puzzle: Puzzle, wrapping: Wrapping) -> Move? {
   squares = wrapping.sheet.squares.keys()
   match whim {
     :hint => puzzle.hint(wrapping)
-    :press(number) => moves.for_square(wrapping, choose(squares, number))
-    :press_face(number) => moves.for_face(wrapping, choose(puzzle.toy.outside, number))
+    :press(number) => picks.for_square(wrapping, choose(squares, number))
+    :press_face(number) => picks.for_face(wrapping, choose(puzzle.toy.outside, number))
     :fold(number, side) => :fold(Step { from: choose(squares, number), side })
     :unfold(number, side) => :unfold(Step { from: choose(squares, number), side })
     :snip(number) => {
@@ -132,7 +133,7 @@ fn check_play(puzzle: Puzzle, whims: [Whim]) {
 
   check_against_corners(wrapping)
   for face in Model.of(wrapping).coverable(puzzle.toy.outside) {
-    move = moves.for_face(wrapping, face)
+    move = picks.for_face(wrapping, face)
     expect move is some(fold) and Model.of(moves.after(wrapping, fold)).covers(face)
   }
 
@@ -156,7 +157,7 @@ fn check_by_hand(puzzle: Puzzle, wrapping: Wrapping, hint: Move) {
   }
 
   for target in targets {
-    expect puzzle.move_for(tool, wrapping, target, hint: hint) == hint
+    expect picks.move_for(puzzle, tool, wrapping, target, hint: hint) == hint
   }
 }
 

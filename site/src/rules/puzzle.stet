@@ -1,9 +1,7 @@
 // A toy and its sheet, with the shopkeeper's own way to wrap it, from which the hints come.
-import ./flaps { flap_beyond, is_in_flap }
 import ./folding { Touch }
 import ./moves { Move }
 import ./sheet { Joint, Sheet, Square, Step }
-import ./tools { Target, Tool }
 import ./toy { Toy }
 import ./wrapping { Wrapping }
 
@@ -36,40 +34,6 @@ pub fn Puzzle.start(self) -> Wrapping {
   middle = Square { column: @sheet.columns() / 2, row: @sheet.rows() / 2 }
   pin = if @marks.has(:touch) { @touch.square } else { middle }
   folding.held_clear(@toy, @sheet, pin) catch _ { panic("a sheet has no square in its middle") }
-}
-
-// If the turn is penciled in, a pick that brings the two rings together lays the sheet that way.
-// `hint` is the one that's showing.
-pub fn Puzzle.move_for(
-  self,
-  tool: Tool,
-  wrapping: Wrapping,
-  target: Target,
-  hint: Move? = none,
-) -> Move? {
-  // Any square of the flap that a hint lights makes that fold, and a hint changes no other
-  // square's.
-  claim if tool == :fold and target is :square(square) {
-    if hint is some(:fold(hinge)) and is_in_flap(wrapping.sheet, hinge, square) {
-      result == hint
-    } else {
-      result == moves.for_square(wrapping, square)
-    }
-  }
-
-  if tool == :fold and target is :square(square) and hint is some(:fold(hinge)) {
-    if flap_beyond(wrapping.sheet, hinge).has(square) { return hint }
-  }
-
-  move = try tool.move_for(wrapping, target)
-
-  // Sliding the sheet to the lit square can tear it, on a face that it's about to leave anyway.
-  if tool == :place and hint is some(:place(lit)) and target == :square(lit.square) {
-    if not moves.is_allowed(wrapping, move) { return hint }
-  }
-
-  is_on_ring = move is :place(touch) and touch.square == @touch.square and touch.face == @touch.face
-  if is_on_ring and @marks.has(:turn) { :place(@touch) } else { move }
 }
 
 // The parcel as the shopkeeper would finish it.

@@ -1,6 +1,5 @@
 import random
-import ./jobs { Job }
-import ./orders { Grade, Order }
+import ./orders { Grade }
 import ./tally
 import ./walk_ins { puzzle_for }
 
@@ -30,19 +29,4 @@ test "hints wrap every order for three stars, from the start and with every slit
 
     expect wrapping.sheet.slit_count() >= puzzle.par() and stars_after_hints(puzzle, wrapping) == 3
   }
-}
-
-test "only on Easy does picking a ring set a turned sheet right" {
-  easy = Job.order(Order { grade: :easy, number: 7 })
-  job = each(easy, Job.order(Order { grade: :medium, number: 7 }), Job.present(:calf))
-  puzzle = job.puzzle()
-  wrong = Touch { ..puzzle.touch, quarters: (puzzle.touch.quarters + each(1..4)) % 4 }
-  turned = moves.after(puzzle.start(), :place(wrong))
-  ring = each(Target.face(wrong.face), Target.square(wrong.square))
-  expect puzzle.move_for(:place, turned, ring)
-    == :place(if job == easy { puzzle.touch } else { wrong })
-
-  // Elsewhere the sheet keeps its turn.
-  other = turned.sheet.squares.keys().filter(square => square != wrong.square)[0]
-  expect puzzle.move_for(:place, turned, :square(other)) == :place(Touch { ..wrong, square: other })
 }

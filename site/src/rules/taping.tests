@@ -3,6 +3,7 @@ import ./helpers { below, fold, right_of, square }
 import ./jobs { Job }
 import ./model { Model }
 import ./moves { Move }
+import ./picks
 import ./presents { Present }
 import ./puzzle
 
@@ -48,7 +49,7 @@ fn random_move(attempt: Attempt, edit dice: random.Rng) -> Move? {
         }
       )
     }
-    else => moves.for_square(wrapping, squares[dice.below(squares.size)])
+    else => picks.for_square(wrapping, squares[dice.below(squares.size)])
   }
 }
 

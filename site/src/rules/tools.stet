@@ -1,4 +1,4 @@
-// What each of the player's tools does to the thing that it's pointed at.
+// The player's tools, how the sheet is turned, and how a move is shown before it's made.
 import ./flaps { flap_beyond }
 import ./folding { Touch }
 import ./moves { Move }
@@ -21,24 +21,6 @@ pub fn Tool.that_makes(move: Move) -> Tool {
   }
 }
 
-pub type Target = face(Face) | square(Square) | joints(List<Joint>)
-
-pub fn Tool.move_for(self, wrapping: Wrapping, target: Target) -> Move? {
-  match (self, target) {
-    (:place, :face(face)) => {
-      quarters = touch_of(wrapping)?.quarters else 0
-      first_turn_that_fits(wrapping, Touch { square: wrapping.pin, face, quarters }, [0, 1, 2, 3])
-    }
-    (:place, :square(square)) =>
-      :place(Touch { ..(touch_of(wrapping) else return :hold(square)), square })
-    (:cut, :joints([joint])) if wrapping.sheet.cuts.has(joint) => :tape(joint)
-    (:cut, :joints(joints)) => :cut(joints)
-    (:fold, :square(square)) => moves.for_square(wrapping, square)
-    (:fold, :face(face)) => moves.for_face(wrapping, face)
-    else => none
-  }
-}
-
 // Turns the sheet clockwise about its pin, passing over any angle at which it would tear.
 pub fn turn(wrapping: Wrapping) -> Move? {
   first_turn_that_fits(wrapping, try touch_of(wrapping), [1, 2, 3])
@@ -51,7 +33,7 @@ pub fn turns_to(wrapping: Wrapping, goal: Touch) -> Int? {
   (goal.quarters - touch.quarters).floor_mod(4)
 }
 
-fn touch_of(wrapping: Wrapping) -> Touch? {
+pub fn touch_of(wrapping: Wrapping) -> Touch? {
   face = try wrapping.face_under(wrapping.pin)
   pose = wrapping.poses[wrapping.pin]
   quarters = try [0, 1, 2, 3].first_where(count => Pose.on(face).turned(count) == pose)
@@ -59,7 +41,7 @@ fn touch_of(wrapping: Wrapping) -> Touch? {
 }
 
 // If none fits, this gives the first, so that its refusal can be shown.
-fn first_turn_that_fits(wrapping: Wrapping, touch: Touch, turns: [Int]) -> Move {
+pub fn first_turn_that_fits(wrapping: Wrapping, touch: Touch, turns: [Int]) -> Move {
   tries = turns.map(extra => Move.place(Touch { ..touch, quarters: touch.quarters + extra }))
   tries.first_where(move => moves.is_allowed(wrapping, move)) else tries[0]
 }

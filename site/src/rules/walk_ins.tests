@@ -3,7 +3,7 @@ import ./helpers { use }
 import ./model { Model }
 import ./moves
 import ./tally
-import ./tools { Target, Tool }
+import ./tools
 
 // The same for any sheet that's a turn or a mirror image of this one.
 fn outline(sheet: Sheet) -> List<(Int, Int)> {

@@ -1,6 +1,7 @@
 // Finds what the pointer is aimed at, on the flat sheet or on the toy.
+import ../rules/picks { Target }
 import ../rules/sheet { Joint, Sheet, Square }
-import ../rules/tools { Target, Tool }
+import ../rules/tools { Tool }
 import ./tiles { Hit, Tile }
 import ./vector { Spot }
 

@@ -5,10 +5,11 @@ import ../rules/attempt { Attempt }
 import ../rules/jobs { Job }
 import ../rules/moves { Move }
 import ../rules/orders { Grade }
+import ../rules/picks { Target }
 import ../rules/sheet { Joint }
 import ../rules/tally
 import ../rules/taping
-import ../rules/tools { Preview, Target, Tool }
+import ../rules/tools { Preview, Tool }
 import ../rules/toy { Face }
 import ../rules/wrapping { Wrapping }
 import ./motion
@@ -47,7 +48,7 @@ pub live named_face: Face? = match @notice {
 live hinted: Move? = if @notice is :hint(move) { move } else { none }
 
 live aimed_move = if @aimed is some(target) {
-  @puzzle.move_for(@tool, @wrapping, target, hint: @hinted)
+  picks.move_for(@puzzle, @tool, @wrapping, target, hint: @hinted)
 } else {
   none
 }
@@ -133,7 +134,7 @@ pub fn use_tool_on(target: Target) { use(@tool, target) }
 
 pub fn use(chosen: Tool, target: Target) {
   @aimed = none
-  match @puzzle.move_for(chosen, @wrapping, target, hint: @hinted) {
+  match picks.move_for(@puzzle, chosen, @wrapping, target, hint: @hinted) {
     some(move) => make(move)
     none => @notice = :refused(words.for_no_move(chosen, target, @wrapping), [])
   }

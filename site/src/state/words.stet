@@ -1,9 +1,10 @@
 // What the shopkeeper says.
 import ../rules/moves { Move }
+import ../rules/picks { Target }
 import ../rules/puzzle { Puzzle }
 import ../rules/refusal { Refusal }
 import ../rules/tally { Star, layers_on }
-import ../rules/tools { Target, Tool }
+import ../rules/tools { Tool }
 import ../rules/wrapping { Wrapping }
 
 pub table for_refusal(refusal: Refusal) -> Str {

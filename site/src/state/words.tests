@@ -7,7 +7,8 @@ import ../rules/presents { Present }
 import ../rules/tools
 
 fn pick(puzzle: Puzzle, wrapping: Wrapping, target: Target, hint: Move?) -> Wrapping {
-  move = puzzle.move_for(:place, wrapping, target, hint: hint) else panic("the tool should apply")
+  move =
+    picks.move_for(puzzle, :place, wrapping, target, hint: hint) else panic("the tool should apply")
   moves.after(wrapping, move)
 }
 

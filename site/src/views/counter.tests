@@ -8,6 +8,7 @@ import ../player {
 import ../rules/jobs { Job }
 import ../rules/moves
 import ../rules/orders { Order }
+import ../rules/picks
 import ../rules/sheet { Square }
 import ../rules/tools { Preview }
 import ../rules/wrapping { Wrapping }
@@ -164,7 +165,7 @@ test "a bare face is covered by a pick, though it's far along its flap" {
   slit = take_hints(tab, calf, 3)
   tab.click("Fold")
   pick_square(tab, 3, 6)
-  first = moves.for_square(slit, Square { column: 3, row: 6 }) else panic("it should fold")
+  first = picks.for_square(slit, Square { column: 3, row: 6 }) else panic("it should fold")
   folded = moves.after(slit, first)
   pick_square(tab, 2, 6)
   by_square = mat_colors(tab, calf)

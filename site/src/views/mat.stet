@@ -2,8 +2,9 @@
 import browser
 import ../paint/brush
 import ../paint/flat_sheet
+import ../rules/picks { Target }
 import ../rules/sheet { Square, Step }
-import ../rules/tools { Target, Tool }
+import ../rules/tools { Tool }
 import ../scene/aim { Plan }
 import ../scene/vector { Spot }
 import ../state/game

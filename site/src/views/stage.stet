@@ -3,7 +3,7 @@ import browser
 import extra/gestures
 import ../paint/brush
 import ../paint/parcel
-import ../rules/tools { Target }
+import ../rules/picks { Target }
 import ../rules/toy { Face }
 import ../scene/aim
 import ../scene/camera { Camera, Focus }
