@@ -13,7 +13,7 @@ import ../rules/tools { Preview, Tool }
 import ../rules/toy { Face }
 import ../rules/wrapping { Wrapping }
 import ./motion
-import ./progress
+import ./saves
 import ./words
 
 pub type Notice = quiet | refused(reason: Text, tears: List<Joint>) | hint(Move) | bare_face(Face)
@@ -37,7 +37,7 @@ pub live parcel = @attempt.parcel()
 pub live is_perfect = @parcel?.stars.size == tally.Star.all.size
 pub live look = Look.of(@job, @puzzle, @wrapping)
 
-live saved_moves = progress.played_on(@job)
+live saved_moves = saves.played_on(@job)
 
 pub live named_face: Face? = match @notice {
   :hint(:place(touch)) => touch.face
@@ -64,7 +64,7 @@ pub live preview = match @notice {
   :refused(_, tears) => Preview { ..@aimed_preview, tears: tears + @aimed_preview.tears }
 }
 
-task resume { open(progress.last_opened()) }
+task resume { open(saves.last_opened()) }
 
 // Another tab may have played on, or pushed this order out of those that keep their moves. If this
 // one kept its old game, it would save that over the new.
@@ -77,27 +77,27 @@ task follow_other_tabs {
 // Saving what's left keeps the same loss from being reported on the next visit.
 pub fn dismiss_loss() {
   save()
-  progress.dismiss_loss()
+  saves.dismiss_loss()
 }
 
 pub fn choose(chosen: Job) {
   if chosen == @job { return }
   open(chosen)
-  progress.visit(chosen)
+  saves.visit(chosen)
 }
 
 // A tab that's there already stays on its own order, whichever another tab has opened since.
 pub fn choose_walk_ins() {
-  if @job is not :order(_) { choose(:order(progress.last_order())) }
+  if @job is not :order(_) { choose(:order(saves.last_order())) }
 }
 
 pub fn choose_grade(grade: Grade) {
-  if @job is :order(order) and order.grade != grade { choose(:order(progress.last_in(grade))) }
+  if @job is :order(order) and order.grade != grade { choose(:order(saves.last_in(grade))) }
 }
 
 pub fn choose_next_customer() {
   :order(order) = @job else return
-  starred = order.grade.orders().filter(other => progress.best_stars(:order(other)) > 0)
+  starred = order.grade.orders().filter(other => saves.best_stars(:order(other)) > 0)
   choose(:order(order.next(starred)))
 }
 
@@ -110,9 +110,9 @@ fn open(chosen: Job) {
   motion.reset()
   @history.clear()
   @notice = :quiet
-  played = progress.played_on(chosen)
+  played = saves.played_on(chosen)
   @attempt = Attempt.replay(chosen, played)
-  if @attempt.played != played { progress.report_loss() }
+  if @attempt.played != played { saves.report_loss() }
   choose_tool(if @wrapping.is_placed() { :fold } else { :place })
 }
 
@@ -188,7 +188,7 @@ fn changed_from(before: Wrapping) {
   @aimed = none
 }
 
-fn save() { progress.save(@attempt) }
+fn save() { saves.save(@attempt) }
 
 pub fn ask_for_hint() {
   if @is_perfect { return }

@@ -1,12 +1,37 @@
-// Takes a damaged save apart without reading its values, so that one can't spoil the others.
+// Keeps what it can of a damaged save. The text is taken apart before any value is read, so that
+// one bad value can't spoil the others.
 import json { Json, RawJson }
+import ../rules/moves { Move }
+import ../rules/orders { Order }
+import ../rules/presents { Present }
+import ./progress { Progress, Work }
 
 // The members of a JSON object, each as it was written.
-pub type Fields = Map<Text, Text>
+type Fields = Map<Text, Text>
 
-pub data Parts { fields: Fields, games: Map<Text, Fields> = Map() }
+data Parts { fields: Fields, games: Map<Text, Fields> = Map() }
 
-pub fn parts_of(text: Str) -> Parts {
+pub fn salvaged(text: Str) -> Progress {
+  Parts { fields, games } = parts_of(text)
+  var work = Map<Text, Work>()
+  for key, game in games {
+    work[key] = Work {
+      played: read<List<Move>>(game, "played") else [],
+      best_stars: read<Int>(game, "best_stars") else 0,
+    }
+  }
+
+  Progress {
+    current: read<Present>(fields, "current") else :calf,
+    work,
+    is_on_walk_ins: read<Bool>(fields, "is_on_walk_ins") else false,
+    opened: read<List<Order>>(fields, "opened") else [],
+    changed: read<List<Order>>(fields, "changed") else [],
+    is_damaged: true,
+  }
+}
+
+fn parts_of(text: Str) -> Parts {
   var parts = Parts { fields: fields_of(text) else return scraps_of(text) }
   games = fields_of(parts.fields.get("work") else "") else return scraps_of(text)
   for key, game in games { parts.games[key] = fields_of(game) else continue }
@@ -14,7 +39,7 @@ pub fn parts_of(text: Str) -> Parts {
   parts
 }
 
-pub fn read<T: Json + Owned>(fields: Fields, name: Str) -> T? {
+fn read<T: Json + Owned>(fields: Fields, name: Str) -> T? {
   json.try_decode<T>(try fields.get(name))
 }
 

@@ -1,7 +1,7 @@
 // The controls for choosing a walk-in order.
 import ../rules/orders { Grade, Order, last_number }
 import ../state/game
-import ../state/progress
+import ../state/saves
 import ./shelf { Stars }
 
 pub view OrderBook(order: Order) {
@@ -13,7 +13,7 @@ pub view OrderBook(order: Order) {
         </button>
       }
     </div>
-    <p class="best">"Best " <Stars count={progress.best_stars(:order(order))}/></p>
+    <p class="best">"Best " <Stars count={saves.best_stars(:order(order))}/></p>
     <NumberForm order={order}/>
     <button class="next" on.click={game.choose_next_customer()}>"Next customer"</button>
   </section>

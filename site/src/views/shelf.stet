@@ -4,7 +4,7 @@ import widgets/tabs
 import ../rules/presents { Present }
 import ../rules/tally { Star }
 import ../state/game
-import ../state/progress
+import ../state/saves
 
 type Place = present(Present) | walk_ins
 
@@ -40,11 +40,11 @@ view Label(present: Present) {
     }
   </svg>
   <span class="name">{present.title}</span>
-  <Stars count={progress.best_stars(:present(present))}/>
+  <Stars count={saves.best_stars(:present(present))}/>
 }
 
 view WalkInsLabel() {
-  sum = progress.walk_in_stars()
+  sum = saves.walk_in_stars()
 
   <Icon name={icons.concierge_bell}/>
   <span class="name">"Walk-ins"</span>
