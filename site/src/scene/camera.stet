@@ -11,12 +11,16 @@ pub const least_zoom = 0.5
 // At a yaw and a pitch of 0, the toy is seen from the south.
 pub data Orbit { yaw: F64 = 0.55, pitch: F64 = 0.32, zoom: F64 = 1.0 }
 
-pub fn Orbit.dragged(self, dx: F64, dy: F64, growth: F64 = 1.0) -> Orbit {
+pub fn Orbit.dragged(self, dx: F64, dy: F64) -> Orbit {
   Orbit {
+    ..self,
     yaw: @yaw - dx * radians_per_pixel,
     pitch: (@pitch + dy * radians_per_pixel).clamp(-steepest_pitch, steepest_pitch),
-    zoom: (@zoom * growth).clamp(least_zoom, 2.5),
   }
+}
+
+pub fn Orbit.zoomed(self, growth: F64) -> Orbit {
+  Orbit { ..self, zoom: (@zoom * growth).clamp(least_zoom, 2.5) }
 }
 
 // Goes around by the shorter way.

@@ -45,7 +45,7 @@ pub fn fitting(picture: Picture, focus: Focus, face: Face, current: Orbit) -> Or
   var orbit = current
   while orbit.zoom > least_zoom
       and not picture.is_clear_at(area_of(face, Camera(orbit, focus, picture.size))) {
-    orbit = orbit.dragged(0.0, 0.0, growth: 0.95)
+    orbit = orbit.zoomed(0.95)
   }
 
   orbit

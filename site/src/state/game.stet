@@ -24,8 +24,9 @@ var aimed: Target? = none
 var attempt = Attempt.replay(:present(:calf), [])
 var history = undo.History<Attempt>.new()
 
-// This counts presses of Hint and "Find bare wood", so that the same answer is shown afresh.
-pub var times_asked = 0
+// This counts the answers from Hint and "Find bare wood". views/answers.stet brings each into
+// sight, even if it's the same as the last.
+pub var answers_given = 0
 
 pub live job = @attempt.job
 pub live puzzle = @attempt.puzzle
@@ -213,5 +214,5 @@ pub fn find_bare_wood() {
 
 fn answer(given: Notice) {
   @notice = given
-  @times_asked += 1
+  @answers_given += 1
 }

@@ -72,7 +72,7 @@ pub fn reset() {
 pub fn follow(gesture: gestures.Motion) {
   glide_to.stop()
   spin.stop()
-  @orbit = @orbit.dragged(gesture.dx, gesture.dy, growth: gesture.scale)
+  @orbit = @orbit.dragged(gesture.dx, gesture.dy).zoomed(gesture.scale)
 }
 
 fn next_share(start: F64, length_ms: F64) -> F64 {

@@ -1,37 +1,24 @@
 // The shop's counter, with the toy on it and the shopkeeper's advice below.
-import browser
 import icons { Icon }
 import ../state/game
 import ../state/words
+import ./answers
 import ./counts { Counts }
 import ./finale { Finale }
 import ./stage { Stage }
 
-// This scrolls at once, so that the page can be measured next. Window.scroll_into_view acts later.
-fn scroll_now_to(element: Element) {
-  element.scroll_into_view(block: :nearest, behavior: :instant)
-}
-
 pub view Counter() {
-  // The advice is scrolled to last, so that it wins if there's no room for the picture too.
-  task show_answer {
-    run while game.times_asked > 0
-    restart on game.times_asked
+  live _answers = answers.brought_into_sight()
 
-    await next_draw()
-    if game.named_face is not none { scroll_now_to(document.element("canvas#stage")) }
-    scroll_now_to(document.element("div#advice"))
-    if game.named_face is some(face) { stage.turn_to(face) }
-  }
-
+  // Mark whatever is drawn over the stage `data-covers-stage`, or a lit face may end up behind it.
   <section class="counter" aria-label="Counter">
-    <div class="awning"></div>
+    <div class="awning" data-covers-stage></div>
     <div class="window"><Stage/></div>
     <Counts/>
     if game.parcel is some(parcel) {
       <Finale parcel={parcel}/>
     } else {
-      <button class="corner" on.click={game.find_bare_wood()}>
+      <button class="corner" data-covers-stage on.click={game.find_bare_wood()}>
         <Icon name={icons.search}/>"Find bare wood"
       </button>
     }

@@ -5,7 +5,7 @@ pub view Counts() {
   tally = game.look.tally
   sheet = game.wrapping.sheet
 
-  <dl class="counts">
+  <dl class="counts" data-covers-stage>
     <div>
       <dt>"Bare faces"</dt>
       <dd>"{tally.bare.size}" <small>" of {game.wrapping.toy.outside.size}"</small></dd>

@@ -14,7 +14,7 @@ pub view Finale(parcel: Parcel) {
   }
 
   <Confetti key={parcel.stars.size}/>
-  <aside class="gift-tag">
+  <aside class="gift-tag" data-covers-stage>
     <h2>"Wrapped!"</h2>
     <ul>
       for star in Star.all {

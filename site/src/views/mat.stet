@@ -8,11 +8,12 @@ import ../rules/tools { Tool }
 import ../scene/aim { Plan }
 import ../scene/vector { Spot }
 import ../state/game
+import ./canvas_size
 import ./keys
 
 data Press { pointer: Int, at: Spot }
 
-var size = Spot { x: 0.0, y: 0.0 }
+live canvas = canvas_size.watched()
 var press: Press? = none
 var cursor: Square? = none  // This shows only while the keyboard is in use.
 
@@ -23,13 +24,9 @@ task drop_stale_press {
   @press = none
 }
 
-fn watch_size(canvas: HTMLCanvasElement) {
-  ResizeObserver(_ => @size = brush.size_of(canvas)).observe(canvas)
-}
-
 fn target_of(event: PointerEvent) -> Target? {
   (sheet, here) = (game.wrapping.sheet, Spot { x: event.x, y: event.y })
-  Plan(sheet, @size).target(sheet, game.tool, @press?.at else here, here)
+  Plan(sheet, @canvas.size).target(sheet, game.tool, @press?.at else here, here)
 }
 
 // A second finger calls the stroke off.
@@ -74,11 +71,11 @@ fn move_cursor(step: Step) {
 
 pub view Mat() {
   task paint {
-    restart on @size, @cursor, game.look, game.preview
+    restart on @canvas.size, @cursor, game.look, game.preview
 
     await next_draw()
-    pen = brush.fresh_pen(document.element("canvas#mat"), @size) else return
-    flat_sheet.paint(pen, @size, game.look, game.preview, @cursor)
+    pen = brush.fresh_pen(document.element("canvas#mat"), @canvas.size) else return
+    flat_sheet.paint(pen, @canvas.size, game.look, game.preview, @cursor)
   }
 
   <canvas
@@ -88,7 +85,7 @@ pub view Mat() {
     aria-label="The sheet, laid flat"
     class.aimed={game.has_aim}
     class.cutting={game.tool == :cut}
-    on.mount={watch_size(element)}
+    on.mount={@canvas.watch(element)}
     on.pointerdown={begin(event)}
     on.pointermove={game.aim_at(target_of(event))}
     on.pointerup={finish(event)}
