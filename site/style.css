@@ -133,7 +133,7 @@ canvas { position: absolute; inset: 0; width: 100%; height: 100%; border-radius:
 #stage, .advice { scroll-margin-block: 0.25rem }
 .advice p { margin: 0; text-align: center; text-wrap: balance }
 .advice > svg, .advice button { flex: none }
-.advice.refused { background: #ffe9d2; color: #7d3200 }
+.advice.warns { background: #ffe9d2; color: #7d3200 }
 
 /* The bench holds the tools and the cutting mat. */
 .bench { display: flex; flex-direction: column; gap: 0.6rem }

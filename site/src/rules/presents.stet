@@ -6,6 +6,9 @@ import ./sheet { Sheet, Square }
 import ./space { Point }
 import ./toy { Face, Toy }
 
+// Each case is a word for its giraffe's character, and the title is what a player sees. Players'
+// saves hold the cases' names, as `current` and as the keys of `work`, so they mustn't be renamed,
+// even to match the titles.
 pub table Present | title: Str {
   calf            | "The Calf"
   sleepy          | "The Sleeper"

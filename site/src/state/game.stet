@@ -16,7 +16,8 @@ import ./motion
 import ./saves
 import ./words
 
-pub type Notice = quiet | refused(reason: Text, tears: List<Joint>) | hint(Move) | bare_face(Face)
+// A warning says why a pick did nothing, or that "Tape all" had to leave some slits.
+pub type Notice = quiet | warning(text: Text, tears: List<Joint>) | hint(Move) | bare_face(Face)
 
 pub var tool = Tool.place
 pub var notice = Notice.quiet
@@ -62,7 +63,7 @@ pub live preview = match @notice {
   :quiet => @aimed_preview
   :hint(move) => if @has_aim { @aimed_preview } else { Preview.of(@wrapping, move) }
   :bare_face(face) => Preview { ..@aimed_preview, face }
-  :refused(_, tears) => Preview { ..@aimed_preview, tears: tears + @aimed_preview.tears }
+  :warning(_, tears) => Preview { ..@aimed_preview, tears: tears + @aimed_preview.tears }
 }
 
 task resume { open(saves.last_opened()) }
@@ -121,7 +122,7 @@ pub fn choose_tool(chosen: Tool) {
   @tool = chosen
   @aimed = none
   match @notice {
-    :refused(_, [_, ..]) => {}
+    :warning(_, [_, ..]) => {}
     :hint(move) if Tool.that_makes(move) == chosen => {}
     else => @notice = :quiet
   }
@@ -137,7 +138,7 @@ pub fn use(chosen: Tool, target: Target) {
   @aimed = none
   match picks.move_for(@puzzle, chosen, @wrapping, target, hint: @hinted) {
     some(move) => make(move)
-    none => @notice = :refused(words.for_no_move(chosen, target, @wrapping), [])
+    none => @notice = :warning(words.for_no_move(chosen, target, @wrapping), [])
   }
 }
 
@@ -148,7 +149,7 @@ pub fn turn_sheet() {
 pub fn make(move: Move) {
   var next = copy @attempt
   next.play(move) catch refusal {
-    @notice = :refused(words.for_refusal(refusal), Preview.of(@wrapping, move).tears)
+    @notice = :warning(words.for_refusal(refusal), Preview.of(@wrapping, move).tears)
     return
   }
 
@@ -157,7 +158,7 @@ pub fn make(move: Move) {
 
 pub fn tape_all() {
   go_to(taping.all_taped(@attempt))
-  if not @wrapping.sheet.cuts.is_empty() { @notice = :refused(words.for_slits_left, []) }
+  if not @wrapping.sheet.cuts.is_empty() { @notice = :warning(words.for_slits_left, []) }
 }
 
 pub fn start_over() {

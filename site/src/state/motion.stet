@@ -13,15 +13,15 @@ pub var orbit = Orbit {}
 
 // While the paper is swinging, these say where it came from and how far along it is.
 pub var swung_from: Wrapping? = none
-pub var progress = 1.0
+pub var swing_share = 1.0
 
 pub action swing_from(before: Wrapping) {
   restart if running
 
   @swung_from = before
-  @progress = if prefers_stillness() { 1.0 } else { 0.0 }
+  @swing_share = if prefers_stillness() { 1.0 } else { 0.0 }
   start = await Window.next_frame()
-  while @progress < 1.0 { @progress = await next_share(start, swing_ms) }
+  while @swing_share < 1.0 { @swing_share = await next_share(start, swing_ms) }
   @swung_from = none
 }
 
@@ -65,7 +65,7 @@ pub fn reset() {
   glide_to.stop()
   spin.stop()
   @swung_from = none
-  @progress = 1.0
+  @swing_share = 1.0
   @orbit = Orbit {}
 }
 

@@ -94,10 +94,9 @@ test "the news that Tape all left slits looks like a refusal, and goes when anot
   for button in ["Cut", "Tape all"] { tab.click(button) }
   expect counts(tab)[0] == "13 of 38" and counts(tab)[3] == "2 of 4"
   expect says(tab, "Slits whose sides don't meet were left as they are")
-  expect tab.is_visible(css(".advice.refused > svg"))
+  expect tab.is_visible(css(".advice.warns > svg"))
   tab.click("Fold")
-  expect says(tab, "Pick a pale flap to fold it down")
-    and not tab.is_visible(css(".advice.refused"))
+  expect says(tab, "Pick a pale flap to fold it down") and not tab.is_visible(css(".advice.warns"))
 }
 
 test "a press gives back the whole limit" {

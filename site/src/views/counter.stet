@@ -22,7 +22,7 @@ pub view Counter() {
         <Icon name={icons.search}/>"Find bare wood"
       </button>
     }
-    <div id="advice" class="advice" class.refused={game.notice is :refused(_, _)} role="status">
+    <div id="advice" class="advice" class.warns={game.notice is :warning(_, _)} role="status">
       <Advice/>
     </div>
   </section>
@@ -50,9 +50,9 @@ view Advice() {
       <p>{words.for_hint(move, game.wrapping)}</p>
       <button class="primary" on.click={game.follow_hint()}>"Do it"</button>
     }
-    :refused(reason, _) => {
+    :warning(text, _) => {
       <Icon name={icons.triangle_alert}/>
-      <p>{reason}</p>
+      <p>{text}</p>
     }
   }
 }

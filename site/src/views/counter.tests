@@ -123,7 +123,7 @@ test "picking the lowest square of each yellow flap earns three stars" {
     lowest = flap.min_by(square => (-square.row, square.column)) else panic("a flap has squares")
     tab.click("Hint")
     pick_square(tab, lowest.column, lowest.row, job: medium_1)
-    expect not tab.is_visible(css(".advice.refused"))
+    expect not tab.is_visible(css(".advice.warns"))
     wrapping = moves.after(wrapping, move)
   }
 

@@ -17,9 +17,9 @@ live canvas = canvas_size.watched()
 var pointers = gestures.Pointers.new()
 
 live before = motion.swung_from else game.wrapping
-live focus = Focus.on(@before).blend(Focus.on(game.wrapping), motion.progress)
+live focus = Focus.on(@before).blend(Focus.on(game.wrapping), motion.swing_share)
 live lens = Camera(motion.orbit, @focus, @canvas.size)
-live frames = frames_between(@before, game.wrapping, motion.progress)
+live frames = frames_between(@before, game.wrapping, motion.swing_share)
 
 // Covered wood is left out once the paper has landed, or it would glint through the seams.
 live wood = if motion.swung_from is none { game.look.tally.bare } else { game.wrapping.toy.outside }
