@@ -14,16 +14,18 @@ fn calf_after(played: [Move]) -> Attempt {
   attempt
 }
 
-test "every slit is mended at the limit, in whatever order its joints were cut" {
+test "Tape all mends every slit at the limit, in whatever order its joints were cut" {
   joints = each([3, 2, 4], [2, 4, 3], [4, 3, 2]).map(column => below(column, 7))
   slit = calf_after([:cut(joints), :cut([below(7, 3), right_of(1, 5), right_of(7, 7)])])
   expect slit.wrapping.sheet.slit_count() == 4
   expect all_taped(slit).wrapping == calf_after([]).wrapping
 }
 
-test "a sheet with no slit is left alone" { expect all_taped(calf_after([])) == calf_after([]) }
+test "Tape all leaves a sheet with no slit alone" {
+  expect all_taped(calf_after([])) == calf_after([])
+}
 
-test "a slit that's pulled apart keeps its full length, and the others are mended" {
+test "Tape all leaves the whole of a slit that's pulled apart, and mends the others" {
   chin = [below(7, 3), below(8, 3)]
   folded = calf_after([:cut(chin), :cut([below(2, 7), below(3, 7)]), fold(7, 3, :right)])
   expect folded.wrapping.parted_joints() == [below(8, 3)]
@@ -53,7 +55,7 @@ fn random_move(attempt: Attempt, edit dice: random.Rng) -> Move? {
   }
 }
 
-test "at any point in a game, it does as the model does, and replays" (job: Job, seed: u32) {
+test "at any point in a game, Tape all does as the model does, and replays" (job: Job, seed: u32) {
   set_time_limit(5m)
   var dice = random.new(seed), attempt = Attempt.replay(job, [])
   for _ in 0..40 {

@@ -8,7 +8,7 @@ fn stroke(tool: Tool, x1: F64, y1: F64, x2: F64, y2: F64) -> Target? {
   plan.target(block, tool, Spot { x: x1, y: y1 }, Spot { x: x2, y: y2 })
 }
 
-test "a press takes a square, unless it slides off" {
+test "a press on the mat takes a square, unless it slides off" {
   expect stroke(:fold, 290.0, 90.0, 300.0, 95.0) == :square(square(2, 0))
   expect stroke(:fold, 290.0, 90.0, 200.0, 95.0) is none
   expect stroke(:fold, 290.0, 290.0, 290.0, 290.0) is none

@@ -10,7 +10,7 @@ test "every face of every giraffe can be brought into view" {
   }
 }
 
-test "so can every face of every walk-in" {
+test "every face of every walk-in can be brought into view" {
   for figure in each(Grade.all).figures() {
     toy = figure.toy()
     for face in toy.outside {

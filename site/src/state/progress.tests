@@ -33,7 +33,7 @@ test "looking, a pick that changes nothing and play on a giraffe push no order o
   expect easy_numbers_with_moves(progress) == [2, 3, 4, 5, 6, 7, 8, 9, 10, 11]
 }
 
-test "starting over is a change" {
+test "starting an order over makes it the latest of the ten to change" {
   var progress = ten_placed()
   progress.record(Attempt.replay(easy(1), []))
   progress.record(placed(easy(11)))

@@ -59,7 +59,13 @@ test "a hint's words lay every sheet right, from the start and from each wrong t
   }
 }
 
-test "they do wherever it lies" (job: Job, snips: List<u8>, at: u8, onto: u8, quarters: u8) {
+test "a hint's words lay a sheet right, wherever it lies" (
+  job: Job,
+  snips: List<u8>,
+  at: u8,
+  onto: u8,
+  quarters: u8,
+) {
   set_time_limit(5m)
   puzzle = job.puzzle()
   (joints, squares, faces) =

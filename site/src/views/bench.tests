@@ -36,7 +36,7 @@ test "Tape all comes with the scissors, and mends a sheet that isn't placed" {
   }
 }
 
-test "a press leaves the sheet placed, and is one step to undo and redo" {
+test "Tape all leaves the sheet placed, and is one step to undo and redo" {
   set_time_limit(3m)
   tab = open_shop_at(1280, 800, pixel_ratio: 3.0)
   pick_ring(tab)
@@ -54,7 +54,7 @@ test "a press leaves the sheet placed, and is one step to undo and redo" {
   expect counts(tab) == ["29 of 38", "0", "31", "0 of 4"] and tab.is_disabled("Redo")
 }
 
-test "a press leaves the folds" {
+test "Tape all leaves the folds" {
   tab = open_shop()
   pick_ring(tab)
   cut_penciled_slits(tab)
@@ -65,7 +65,7 @@ test "a press leaves the folds" {
   expect counts(tab) == ["27 of 38", "0", "29", "0 of 4"]
 }
 
-test "a slit that a fold has pulled apart is left, and the page says why" {
+test "Tape all leaves a slit that a fold has pulled apart, and the page says why" {
   tab = open_shop()
   pick_ring(tab)
   cut_penciled_slits(tab)
@@ -99,7 +99,7 @@ test "the news that Tape all left slits looks like a refusal, and goes when anot
   expect says(tab, "Pick a pale flap to fold it down") and not tab.is_visible(css(".advice.warns"))
 }
 
-test "a press gives back the whole limit" {
+test "Tape all gives back the whole limit of slits" {
   tab = open_shop()
   visit(tab, "Walk-ins")
   pick_ring(tab, job: easy_1)
@@ -115,7 +115,7 @@ test "a press gives back the whole limit" {
   expect counts(tab)[3] == "1 of 4" and counts(tab)[0] == "27 of 34"
 }
 
-test "a press by keyboard is saved, and shared with another tab" {
+test "Tape all by keyboard is saved, and shared with another tab" {
   set_time_limit(3m)
   (other, tab) = (open_shop(), open_shop())
   for player in [other, tab] { open_order(player, "Medium", 7) }
@@ -140,7 +140,7 @@ test "a press by keyboard is saved, and shared with another tab" {
   }
 }
 
-test "a finished parcel's slits are mended only once it's lifted off, and its stars stay" {
+test "Tape all mends a finished parcel's slits only once it's lifted off, and its stars stay" {
   set_time_limit(3m)
   tab = open_shop()
   visit(tab, "Walk-ins")
@@ -155,7 +155,7 @@ test "a finished parcel's slits are mended only once it's lifted off, and its st
   expect counts(tab)[3] == "0 of 4" and order_stars(tab) == "★★★" and star_sum(tab) == "★ 3"
 }
 
-test "the button is under the mat, with the legend beside it, at any width" {
+test "Tape all is under the mat, with the legend beside it, at any width" {
   tab = open_shop()
   open_order(tab, "Hard", 2)
   tab.click("Cut")
@@ -182,7 +182,7 @@ test "the heading is above the giraffe on a phone, and beside it in a wide windo
   expect beside.y == counter.y and beside.x > counter.x + counter.width
 }
 
-test "How to play mentions the button" {
+test "How to play mentions Tape all" {
   tab = open_shop()
   tab.click("How to play")
   expect tab.has_text(css(".help"), "Tape all")

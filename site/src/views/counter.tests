@@ -66,7 +66,7 @@ test "the yellow flap stays lit as Fold is chosen and it's pointed at, until ano
   expect not tab.is_visible("Do it") and mat_colors(tab, medium_1) == plain
 }
 
-test "choosing Place or Cut leaves its own hint showing too" {
+test "choosing Place or Cut leaves a hint for that tool showing" {
   tab = open_shop()
   for (tool, words) in [("Place", "on the yellow face"), ("Cut", "along the yellow line")] {
     for button in ["Fold", "Hint", tool] { tab.click(button) }
