@@ -13,6 +13,31 @@ const untouched: List<Text> = ["38 of 38", "0", "40", "0 of 4"]
 // The calf has nine cubes, so its flank takes nine squares.
 const on_its_flank: List<Text> = ["29 of 38", "0", "31", "0 of 4"]
 
+test "README.md's first present plays as it's shown" {
+  set_time_limit(3m)
+  tab = open_shop()
+  expect counts(tab) == untouched and is_chosen(tab, "Place")
+  pick_ring(tab)
+  expect counts(tab) == on_its_flank
+  cut_penciled_slits(tab)
+  expect counts(tab) == ["29 of 38", "0", "31", "2 of 4"]
+  tab.click("Fold")
+
+  // Each row has its picks, and then the bare faces, doubled faces, loose squares and stars.
+  rows: List<(List<(Int, Int)>, Int, Int, Int, Int)> = [
+    ([(7, 6)], 25, 0, 27, 0),
+    ([(8, 6), (6, 8), (5, 8), (3, 6)], 15, 0, 17, 0),
+    ([(5, 4), (2, 6), (6, 2), (2, 5)], 5, 0, 7, 0),
+    ([(8, 3), (6, 1), (2, 8), (7, 0)], 0, 0, 2, 2),
+    ([(5, 1), (0, 4)], 0, 2, 0, 3),
+  ]
+  for (squares, bare, doubled, loose, stars) in rows {
+    for (column, row) in squares { pick_square(tab, column, row) }
+    expect counts(tab) == ["{bare} of 38", "{doubled}", "{loose}", "2 of 4"]
+    expect tab.count(css(".gift-tag .earned")) == stars
+  }
+}
+
 test "dragging turns the giraffe, and doesn't place the sheet" {
   tab = open_shop()
   start = Present.calf.puzzle().start()
