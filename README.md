@@ -120,14 +120,14 @@ The proofs hold for any toy and any sheet, but don't rule out a panic or a searc
 - **Mending a save drops nothing in silence.** Of what was read, it keeps stars from 0 to 3, the five giraffes' moves, and all or none of an order's. Any loss marks the save as damaged.
 - **The right order is chosen.** The last opened is remembered, of all and of each grade. Given the orders that have a star, "Next customer" follows its rule.
 
-Four rules are checked on every move, which is refused if it breaks one: nothing tears, no square is between two cubes, the slits are within the limit, and the sheet is in one piece. What's proved is that each check is exact, and that no move gets around it.
+Four rules are checked on every move that could break them, and the move is refused if it does: nothing tears, no square is between two cubes, the slits are within the limit, and the sheet is in one piece. What's proved is that each check is exact, and that no move gets around it.
 
 ## What's only tested
 
 - **The page** is only tested, in Chromium. That covers which move a pick, key or button asks for, the picture, the figures and tag as shown, Undo, and the example above.
 - **Paper that rides up the wood** is only tested. So are how the sheet turns and hangs, that a flap lands on top, which crease a pick opens, and other ties between hinges. Random play is compared with a plain model.
 - **Hints** are tested to finish any random game, and to end the same by hand as by "Do it". That an answer comes into sight is tested in several windows, and room for its face down to 240 pixels high.
-- **Every puzzle** is tested to be wrappable for three stars, and every order to keep its grade's rules. A checksum of all 600 stops a change that would spoil saved games.
+- **Every puzzle** is tested to be wrappable for three stars and to allow two slits over par, and every order to keep its grade's rules. A checksum of all 600 stops a change that would spoil saved games.
 - **That a game comes back as it was left** is only tested. That covers saving the game in play, reading and replaying it, reporting a loss, sharing between tabs, and finding and adding up the orders' stars.
 
 Speed was timed by hand. The slowest order opened in 0.12 s, or 0.26 s with 1,000 saved moves, and the slowest pick of a face took about 0.06 s.
